@@ -2,3 +2,7 @@
 pub data Problem { message: Text }
 
 pub fn on_line(line: Int, message: Str) -> Problem { Problem { message: "line {line}: {message}" } }
+
+Problem is Shown {
+  fn text(self) -> Text { @message }
+}

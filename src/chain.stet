@@ -1,0 +1,31 @@
+// The chain as it is today: a full site for each hotel.
+import ./votes { Version }
+
+// Two files count as having the same bytes if these are equal.
+pub data Content { sha256: [u8; 32], size: Int }
+
+pub data SiteFile { version: Version, is_marked: Bool = false }
+
+// The keys of `files` are paths within the site, such as img/logo.png.
+pub data Hotel { name: Text, files: Map<Text, SiteFile> }
+pub data Region { name: Text, hotels: List<Hotel> }
+
+// `contents` is indexed by Version.
+pub data Chain { regions: List<Region>, contents: List<Content> }
+
+pub fn Chain.hotel_count(self) -> Int { @regions.sum(region => region.hotels.size) }
+
+pub fn Chain.file_count(self) -> Int {
+  @regions.sum(region => region.hotels.sum(hotel => hotel.files.size))
+}
+
+pub fn Chain.byte_count(self) -> Int {
+  var total = 0
+  for region in @regions {
+    for hotel in region.hotels {
+      for _, file in hotel.files { total += @contents[file.version].size }
+    }
+  }
+
+  total
+}

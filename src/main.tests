@@ -1,0 +1,69 @@
+// These tests run the real main on a simulated machine.
+import server/scenarios { CommandResult, main_host, run_command, write_file }
+
+const command = "sites --hotels hotels.csv"
+
+// A chain of five hotels, with a little of everything.
+fn with_example(scene: fn()) {
+  scenarios.run(main, autostart: false, () => {
+    write_file(
+      "hotels.csv",
+      "property,region\noslo,north\nbergen,north\ntromso,north\nrome,south\nbari,south\n",
+    )
+    for hotel in ["oslo", "bergen", "tromso", "rome", "bari"] {
+      write_file("sites/{hotel}/index.html", "Welcome")
+      write_file("sites/{hotel}/wifi.txt", "guest")
+    }
+
+    for hotel in ["oslo", "bergen", "rome", "bari"] { write_file("sites/{hotel}/spa.html", "Spa") }
+    for hotel in ["oslo", "bergen"] { write_file("sites/{hotel}/img/logo.svg", "fjord") }
+    write_file("sites/tromso/img/logo.svg", "aurora")
+    scene()
+  })
+}
+
+fn refusal(message: Str) -> CommandResult {
+  CommandResult { exit_code: 1, stderr: "hoist: {message}\n" }
+}
+
+test "every site is read" with scenarios {
+  with_example(() => {
+    expect run_command(command) == CommandResult { stdout: "17 files, 88 bytes\n" }
+  })
+}
+
+test "the list of hotels has to match the folders" with scenarios {
+  with_example(() => {
+    write_file("sites/.git/HEAD", "")
+    write_file("sites/README", "")
+    expect run_command(command).exit_code == 0
+
+    write_file("sites/pisa/index.html", "Welcome")
+    expect run_command(command) == refusal("sites/pisa isn't in the list of hotels")
+
+    write_file("other/pisa/index.html", "Welcome")
+    write_file("other.csv", "property,region\npisa,south\nsiena,south\n")
+    expect run_command("other --hotels other.csv") == refusal("other/siena: no such file or folder")
+  })
+}
+
+test "a mistake in the list names its file and line" with scenarios {
+  with_example(() => {
+    write_file("hotels.csv", "property,region\noslo,north\noslo,south\n")
+    expect run_command(command) == refusal("hotels.csv: line 3: oslo is listed twice")
+    write_file("hotels.csv", "property,region\noslo\n")
+    expect run_command(command)
+      == refusal("hotels.csv: a row has a different number of cells than the header, on line 2")
+  })
+}
+
+test "a file that can't be read stops the run" with scenarios {
+  with_example(() => {
+    main_host().edit_disk(disk => { disk.denied = ["sites/rome/spa.html"] })
+    expect run_command(command) == refusal("sites/rome: access is denied")
+  })
+}
+
+test "a wrong command line exits with 2" with scenarios {
+  with_example(() => { expect run_command("sites").exit_code == 2 })
+}
