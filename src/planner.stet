@@ -1,4 +1,5 @@
 // Places every path of the chain's sites, and gathers the results into layers.
+import ./audit
 import ./chain { Chain, SiteFile }
 import ./layers { Copy, Item, Layer, Plan, RegionLayers }
 import ./placement { Entry, Holding, Placement }
@@ -75,8 +76,11 @@ fn add_path(edit plan: Plan, chain: Chain, path: Str, holders: [Holder]) {
 
 // Each layer's items come out sorted by path.
 pub fn make_plan(chain: Chain) -> Plan {
+  claim audit.passes(result, chain)
+
   holders = holders_by_path(chain)
   var plan = empty_plan(chain)
   for path in holders.keys().sorted() { add_path(edit plan, chain, path, holders[path]) }
+  if not audit.passes(plan, chain) { panic("the plan would change what a hotel serves") }
   plan
 }
