@@ -1,10 +1,12 @@
-// hoist SITES --hotels FILE
+// hoist SITES --hotels FILE [--marks FILE]
 //
 // Exits with 1 if it couldn't do the job, and with 2 for a wrong command line.
 import cli
 import io
 import system
+import ./chain { Chain }
 import ./hierarchy
+import ./marks
 import ./problem { Problem }
 import ./sites
 
@@ -13,18 +15,32 @@ import ./sites
 data Options {
   sites: cli.File,
   hotels: cli.File,  // a CSV file with the columns property and region
+  // a CSV file with the columns property and path, of files that are never shared
+  marks: cli.File?,
 }
 
-Options is cli.Cli { sites as "SITES", hotels as "--hotels FILE" }
+Options is cli.Cli {
+  sites as "SITES", hotels as "--hotels FILE", marks as "--marks FILE"
+}
 
-fn read_hierarchy(file: cli.File) -> List<hierarchy.Region> {
+// Passes the file's text to `use_text`, and adds the file's name to any mistake that's found in it.
+fn with_text_of<T: Owned, E: Shown>(file: cli.File, use_text: fn(Str) -> T fails E) -> T {
   text = io.read_text(file.path())
-  hierarchy.parse(text) catch e { fail Problem { message: "{file.path()}: {e}" } }
+  use_text(text) catch e { fail Problem { message: "{file.path()}: {e}" } }
+}
+
+fn read_chain(options: Options) -> Chain {
+  listed = with_text_of(options.hotels, text => hierarchy.parse(text))
+  var chain = sites.read(io.Folder.open_to_read(options.sites.path()), listed)
+  if options.marks is some(file) {
+    with_text_of(file, text => marks.apply(marks.parse(text), edit chain))
+  }
+
+  chain
 }
 
 fn run(options: Options) {
-  listed = read_hierarchy(options.hotels)
-  chain = sites.read(io.Folder.open_to_read(options.sites.path()), listed)
+  chain = read_chain(options)
   io.write_stdout("{chain.file_count()} files, {chain.byte_count()} bytes\n")
 }
 

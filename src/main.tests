@@ -57,6 +57,14 @@ test "a mistake in the list names its file and line" with scenarios {
   })
 }
 
+test "a mistaken mark names its file and line" with scenarios {
+  with_example(() => {
+    write_file("marks.csv", "property,path\noslo,wifi.txt\ntromso,spa.html\n")
+    expect run_command("{command} --marks marks.csv")
+      == refusal(`marks.csv: line 3: "spa.html" matches no file of "tromso"`)
+  })
+}
+
 test "a file that can't be read stops the run" with scenarios {
   with_example(() => {
     main_host().edit_disk(disk => { disk.denied = ["sites/rome/spa.html"] })
