@@ -5,6 +5,15 @@ import ./votes { Version }
 pub data Copy { version: Version, source: Text }
 pub type Item = marker | file(Copy)
 
+// Where the item goes inside its layer's folder. Markers are kept apart from copies, so that no
+// name of a hotel's file can be taken for one.
+pub fn Item.location(self, path: Str) -> Text {
+  match self {
+    :marker => "hidden/{path}"
+    :file(_) => "files/{path}"
+  }
+}
+
 // `folder` is where the layer goes in the new tree, and `items` is keyed by path.
 pub data Layer { folder: Text, items: Map<Text, Item> = Map() }
 

@@ -7,6 +7,8 @@ import system
 import ./chain { Chain }
 import ./hierarchy
 import ./marks
+import ./planner
+import ./preview
 import ./problem { Problem }
 import ./sites
 
@@ -41,7 +43,8 @@ fn read_chain(options: Options) -> Chain {
 
 fn run(options: Options) {
   chain = read_chain(options)
-  io.write_stdout("{chain.file_count()} files, {chain.byte_count()} bytes\n")
+  plan = planner.make_plan(chain)
+  io.write_stdout(preview.render(plan, chain))
 }
 
 fn main() -> u8 {

@@ -18,17 +18,45 @@ fn with_example(scene: fn()) {
     for hotel in ["oslo", "bergen", "rome", "bari"] { write_file("sites/{hotel}/spa.html", "Spa") }
     for hotel in ["oslo", "bergen"] { write_file("sites/{hotel}/img/logo.svg", "fjord") }
     write_file("sites/tromso/img/logo.svg", "aurora")
+    write_file("marks.csv", "property,path\nrome,wifi.txt\n")
     scene()
   })
 }
+
+const example_preview = """
+  New tree
+    chain/
+      files/index.html  (7 bytes, from bergen)
+      files/spa.html  (3 bytes, from bergen)
+      files/wifi.txt  (5 bytes, from bergen)
+    regions/north/
+      files/img/logo.svg  (5 bytes, from bergen)
+    properties/tromso/
+      files/img/logo.svg  (6 bytes, from tromso)
+      hidden/spa.html
+    properties/rome/
+      files/wifi.txt  (5 bytes, from rome)
+
+  Exceptions
+    img/logo.svg
+      properties/tromso replaces the copy in regions/north
+    spa.html
+      properties/tromso hides the copy in chain
+    wifi.txt
+      properties/rome keeps its marked file, but unmarked files with the same bytes are shared
+
+  Before: 17 files in 5 hotels, 88 bytes
+  After:  6 copies and 1 hiding marker, 31 bytes
+
+  """
 
 fn refusal(message: Str) -> CommandResult {
   CommandResult { exit_code: 1, stderr: "hoist: {message}\n" }
 }
 
-test "every site is read" with scenarios {
+test "the preview shows the tree, the exceptions and the saving" with scenarios {
   with_example(() => {
-    expect run_command(command) == CommandResult { stdout: "17 files, 88 bytes\n" }
+    expect run_command("{command} --marks marks.csv") == CommandResult { stdout: example_preview }
   })
 }
 
