@@ -1,9 +1,11 @@
-// hoist SITES --hotels FILE [--marks FILE]
+// hoist SITES --hotels FILE [--marks FILE] [--out FOLDER]
 //
 // Exits with 1 if it couldn't do the job, and with 2 for a wrong command line.
 import cli
+import error
 import io
 import system
+import ./builder
 import ./chain { Chain }
 import ./hierarchy
 import ./marks
@@ -17,12 +19,12 @@ import ./sites
 data Options {
   sites: cli.File,
   hotels: cli.File,  // a CSV file with the columns property and region
-  // a CSV file with the columns property and path, of files that are never shared
-  marks: cli.File?,
+  marks: cli.File?,  // a CSV file with the columns property and path, of files not to share
+  out: cli.File?,    // after the preview, build the tree in this new folder
 }
 
 Options is cli.Cli {
-  sites as "SITES", hotels as "--hotels FILE", marks as "--marks FILE"
+  sites as "SITES", hotels as "--hotels FILE", marks as "--marks FILE", out as "--out FOLDER"
 }
 
 // Passes the file's text to `use_text`, and adds the file's name to any mistake that's found in it.
@@ -31,9 +33,9 @@ fn with_text_of<T: Owned, E: Shown>(file: cli.File, use_text: fn(Str) -> T fails
   use_text(text) catch e { fail Problem { message: "{file.path()}: {e}" } }
 }
 
-fn read_chain(options: Options) -> Chain {
+fn read_chain(options: Options, sites_folder: io.Folder) -> Chain {
   listed = with_text_of(options.hotels, text => hierarchy.parse(text))
-  var chain = sites.read(io.Folder.open_to_read(options.sites.path()), listed)
+  var chain = sites.read(sites_folder, listed)
   if options.marks is some(file) {
     with_text_of(file, text => marks.apply(marks.parse(text), edit chain))
   }
@@ -42,9 +44,21 @@ fn read_chain(options: Options) -> Chain {
 }
 
 fn run(options: Options) {
-  chain = read_chain(options)
+  // A preview builds nothing, and nothing is built that wasn't previewed.
+  claim if options.out is none { builder.build never called }
+  claim before builder.build(built, _, _, _) { preview.render(plan: built) returned _ }
+  claim before builder.build(_, _, _, _) { io.write_stdout returned _ }
+  claim never uses files except [files.read, builder.build]
+
+  sites_folder = io.Folder.open_to_read(options.sites.path())
+  if options.out is some(out) { builder.check_destination(out.path(), options.sites.path()) }
+  chain = read_chain(options, sites_folder)
   plan = planner.make_plan(chain)
   io.write_stdout(preview.render(plan, chain))
+  if options.out is some(out) {
+    builder.build(plan, chain, sites_folder, out.path())
+    io.write_stdout("Built {out.path()}\n")
+  }
 }
 
 fn main() -> u8 {
@@ -52,7 +66,8 @@ fn main() -> u8 {
   run(options) catch e {
     message = match e {
       Problem(problem) => problem.message
-      io.Error(error) => error.unquoted()
+      io.Error(failure) => failure.unquoted()
+      error.Error(failure) => failure.operator_message()
     }
 
     return io.report(1, "hoist: {system.unquoted_line(message)}")

@@ -1,5 +1,9 @@
 // These tests run the real main on a simulated machine.
-import server/scenarios { CommandResult, main_host, run_command, write_file }
+import server/scenarios {
+  CommandResult, check_all_or_nothing, check_concurrent, main_host, read_file, run_command,
+  write_file,
+}
+import ./samples { SampleHotel }
 
 const command = "sites --hotels hotels.csv"
 
@@ -102,4 +106,106 @@ test "a file that can't be read stops the run" with scenarios {
 
 test "a wrong command line exits with 2" with scenarios {
   with_example(() => { expect run_command("sites").exit_code == 2 })
+}
+
+// Returns every file on the machine whose path starts with `prefix`, as "path=contents".
+fn files_below(prefix: Str) -> List<Text> {
+  var found = List<Text>()
+  main_host().edit_disk(disk => {
+    for path, bytes in disk.files {
+      if path.starts_with(prefix) { found.push("{path}={bytes.utf8_lossy()}") }
+    }
+  })
+
+  found.sorted()
+}
+
+test "a preview writes nothing, and a build adds just the tree that it showed" with scenarios {
+  with_example(() => {
+    before = files_below("")
+    expect run_command("{command} --marks marks.csv").exit_code == 0
+    expect files_below("") == before
+
+    expect run_command("{command} --marks marks.csv --out new")
+      == CommandResult { stdout: "{example_preview}Built new\n" }
+    tree: List<Text> = [
+      "new/chain/files/index.html=Welcome",
+      "new/chain/files/spa.html=Spa",
+      "new/chain/files/wifi.txt=guest",
+      "new/regions/north/files/img/logo.svg=fjord",
+      "new/properties/tromso/files/img/logo.svg=aurora",
+      "new/properties/tromso/hidden/spa.html=",
+      "new/properties/rome/files/wifi.txt=guest",
+    ]
+    expect files_below("") == (before + tree).sorted()
+  })
+}
+
+test "the tree can't replace anything, or go among the sites" with scenarios {
+  with_example(() => {
+    write_file("old/keep.txt", "mine")
+    before = files_below("")
+    expect run_command("{command} --out old") == refusal("old already exists")
+    expect run_command("{command} --out hotels.csv") == refusal("hotels.csv already exists")
+    expect run_command("{command} --out sites/oslo/new")
+      == refusal("sites/oslo/new is inside sites, which is never changed")
+    expect files_below("") == before
+  })
+}
+
+test "whatever fails, the tree appears whole or not at all" with scenarios {
+  with_example(() => check_all_or_nothing("{command} --out new"))
+}
+
+test "two builds of one folder at once leave one whole tree" with scenarios {
+  with_example(
+    () => check_concurrent("{command} --out new", "{command} --marks marks.csv --out new")
+  )
+}
+
+// The server's lookup, as README.md gives it.
+fn serve(path: Str, layers: [Text]) -> Text? {
+  for layer in layers {
+    if read_file("new/{layer}/files/{path}") is some(text) { return text }
+    if read_file("new/{layer}/hidden/{path}") is not none { return none }
+  }
+
+  none
+}
+
+type SmallRegion = List<SampleHotel> where 1 <= it.size <= 4
+type SmallChain = List<SmallRegion> where 1 <= it.size <= 4
+
+test "each hotel resolves what it did before" (regions: SmallChain) with scenarios {
+  set_time_limit(120s)
+  chain = samples.chain_of(regions.map(hotels => copy hotels))
+  scenarios.run(main, autostart: false, () => {
+    var listed = "property,region\n", marked = "property,path\n"
+    for region in chain.regions {
+      for hotel in region.hotels {
+        listed.add("{hotel.name},{region.name}\n")
+        write_file("sites/{hotel.name}/index.html", "Welcome")
+        for path, file in hotel.files {
+          write_file("sites/{hotel.name}/{path}", "version {file.version}")
+          if file.is_marked { marked.add("{hotel.name},{path}\n") }
+        }
+      }
+    }
+
+    write_file("hotels.csv", listed)
+    write_file("marks.csv", marked)
+    expect run_command("{command} --marks marks.csv --out new").exit_code == 0
+    for region in chain.regions {
+      for hotel in region.hotels {
+        layers: List<Text> = ["properties/{hotel.name}", "regions/{region.name}", "chain"]
+        for path in samples.paths + ["index.html"] {
+          original = read_file("sites/{hotel.name}/{path}")
+          expect serve(path, layers) == original
+          if hotel.files.get(path)?.is_marked == true {
+            expect serve(path, layers[..1]) == original
+          }
+        }
+      }
+    }
+  })
 }
