@@ -11,7 +11,7 @@ fn passes_after(change: fn(edit Plan)) -> Bool {
 }
 
 fn put(edit layer: Layer, path: Str, version: Version, source: Str) {
-  layer.items[path] = :file(Copy { version, source })
+  layer.items[path] = :file(Copy { version, source, mode: 0o644 })
 }
 
 test "an untouched plan passes" {

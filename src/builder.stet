@@ -16,6 +16,7 @@ const tree_options = system.TreeOptions {
   max_depth: Size.largest(),
   allow_control_chars: true,
   mode: 0o666,
+  allow_executable: true,
 }
 
 pub fn check_destination(out: Path, sites_folder: Path) {
@@ -27,8 +28,8 @@ pub fn check_destination(out: Path, sites_folder: Path) {
 }
 
 // One file may stand in for a thousand hotels', so it has to be what it was when it was compared.
-fn add_copy(edit tree: TreeWriter, name: Str, source: io.File, expected: Content) {
-  tree.add_file(name, add => {
+fn add_copy(edit tree: TreeWriter, name: Str, mode: Int, source: io.File, expected: Content) {
+  tree.add_file(name, mode, add => {
     if sites.read_content(source, chunk => add(chunk)) != expected {
       fail Problem { message: "{source.name} changed during the run" }
     }
@@ -45,7 +46,7 @@ pub fn build(plan: Plan, chain: Chain, sites_folder: io.Folder, out: Path) {
         :marker => tree.add_file(name, _ => {})
         :file(file) => {
           source = sites_folder.open("{file.source}/{path}")
-          add_copy(edit tree, name, source, chain.contents[file.version])
+          add_copy(edit tree, name, file.mode, source, chain.contents[file.version])
         }
       }
     }

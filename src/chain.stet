@@ -4,7 +4,8 @@ import ./votes { Version }
 // Two files count as having the same bytes if these are equal.
 pub data Content { sha256: [u8; 32], size: Int }
 
-pub data SiteFile { version: Version, is_marked: Bool = false }
+// `mode` is the file's permission bits.
+pub data SiteFile { version: Version, mode: Int = 0o644, is_marked: Bool = false }
 
 // The keys of `files` are paths within the site, such as img/logo.png.
 pub data Hotel { name: Text, files: Map<Text, SiteFile> }

@@ -2,7 +2,7 @@
 import ./votes { Version }
 
 // `source` is the hotel whose file is copied.
-pub data Copy { version: Version, source: Text }
+pub data Copy { version: Version, source: Text, mode: Int }
 pub type Item = marker | file(Copy)
 
 // Where the item goes inside its layer's folder. Markers are kept apart from copies, so that no

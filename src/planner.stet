@@ -1,8 +1,9 @@
 // Places every path of the chain's sites, and gathers the results into layers.
 import ./audit
-import ./chain { Chain, SiteFile }
+import ./chain { Chain, Hotel, SiteFile }
 import ./layers { Copy, Item, Layer, Plan, RegionLayers }
 import ./placement { Entry, Holding, Placement }
+import ./votes { Version }
 
 // A hotel that has some path, by its position in the Chain.
 data Holder { region: Size, hotel: Size, name: Str, file: SiteFile }
@@ -39,16 +40,31 @@ fn place_path(chain: Chain, holders: [Holder]) -> Placement {
   placement.place(holdings)
 }
 
-// `below` are the holders that the layer serves. A shared copy is never made from a marked file.
+// A shared copy is never made from a marked file. It gets every permission that the files it stands
+// for had, so that one hotel's private copy can't lock the others' servers out.
+fn shared_copy(version: Version, below: [Holder]) -> Copy {
+  alike = below.filter(holder => holder.holding() == :unmarked(version))
+  source = alike.first() else panic("a version is only shared if an unmarked file has it")
+  var mode = 0
+  for holder in alike { mode |= holder.file.mode }
+  Copy { version, source: source.name, mode }
+}
+
+// `below` are the holders that the layer serves.
 fn add_shared(edit layer: Layer, path: Str, entry: Entry, below: [Holder]) {
   match entry {
     :nothing => {}
     :marker => layer.items[path] = :marker
-    :file(version) => {
-      source = below.first_where(holder => holder.holding() == :unmarked(version))
-        else panic("a version is only shared if an unmarked file has it")
-      layer.items[path] = :file(Copy { version, source: source.name })
-    }
+    :file(version) => layer.items[path] = :file(shared_copy(version, below))
+  }
+}
+
+fn add_own(edit layer: Layer, path: Str, entry: Entry, hotel: Hotel) {
+  match entry {
+    :nothing => {}
+    :marker => layer.items[path] = :marker
+    :file(version) =>
+      layer.items[path] = :file(Copy { version, source: hotel.name, mode: hotel.files[path].mode })
   }
 }
 
@@ -63,13 +79,7 @@ fn add_path(edit plan: Plan, chain: Chain, path: Str, holders: [Holder]) {
     }
 
     for hotel, entry in entries.properties {
-      edit items = layers.properties[hotel].items
-      match entry {
-        :nothing => {}
-        :marker => items[path] = :marker
-        :file(version) =>
-          items[path] = :file(Copy { version, source: chain.regions[region].hotels[hotel].name })
-      }
+      add_own(edit layers.properties[hotel], path, entry, chain.regions[region].hotels[hotel])
     }
   }
 }

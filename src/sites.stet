@@ -1,4 +1,5 @@
 // Reads the hotels' sites, from a folder that has a subfolder for each property.
+import file_details
 import io
 import sha256
 import ./chain { Chain, Content, Hotel, Region, SiteFile }
@@ -40,9 +41,13 @@ fn read_hotel(sites: io.Folder, name: Str, edit versions: Map<Content, Version>)
       fail Problem { message: "{site.name_of(entry.name)} is a link or a special file" }
     }
 
-    content = read_content(site.open(entry.name), _ => {})
+    file = site.open(entry.name)
+    content = read_content(file, _ => {})
     next_version = versions.size
-    files[entry.name] = SiteFile { version: versions.get_or_insert(content, next_version) }
+    files[entry.name] = SiteFile {
+      version: versions.get_or_insert(content, next_version),
+      mode: file_details.metadata_of(file).mode & 0o777,
+    }
   }
 
   Hotel { name, files }
