@@ -1,12 +1,8 @@
 // Reads the list of hotels, which says which region each property is in.
-import csv
 import ./problem { Problem }
+import ./sheet
 
 pub data Region { name: Text, properties: List<Text> }
-
-data Row { property: Text, region: Text }
-
-Row is csv.Csv
 
 // Properties and regions both become folders of the new tree.
 fn is_folder_name(name: Str) -> Bool {
@@ -16,23 +12,19 @@ fn is_folder_name(name: Str) -> Bool {
 // Returns the regions, and the properties in each, sorted by name, so that the order of the rows
 // can't change the plan.
 pub fn parse(text: Str) -> List<Region> {
-  var rows = csv.named_reader(text, ',')
   var seen = Set<Text>(), members = Map<Text, List<Text>>()
-  while rows.next() {
-    Row { property, region } = rows.decode<Row>(csv.RecordOptions { trim_cells: true })
+  sheet.each_row(text, "property", "region", (property, region, line) => {
     for name in [property, region] {
       if not is_folder_name(name) {
-        fail problem.on_line(rows.line, "\"{name}\" can't be the name of a folder")
+        fail problem.on_line(line, "\"{name}\" can't be the name of a folder")
       }
     }
 
-    if seen.has(property) {
-      fail problem.on_line(rows.line, "{property} is listed twice")
-    }
+    if seen.has(property) { fail problem.on_line(line, "{property} is listed twice") }
 
     seen.add(property)
     members.get_or_insert(region, []).push(property)
-  }
+  })
 
   if seen.is_empty() { fail Problem { message: "no hotels are listed" } }
   var regions = members.map((name, properties) => Region { name, properties: properties.sorted() })

@@ -20,5 +20,12 @@ test "a name has to be one folder's" {
 
 test "a list with no hotels or no regions is refused" {
   expect parse("property,region\n") fails Problem { message: "no hotels are listed" }
-  expect parse("property\noslo\n") fails csv.RecordError { column: "region", .. }
+  expect parse("property\noslo\n") fails Problem {
+    message: "line 1: expected a header with the columns property and region",
+  }
+}
+
+test "a spreadsheet's byte-order mark and blank rows are ignored" {
+  expect parse("\u{feff}property, region\n\noslo,north\n,\n")
+    == [Region { name: "north", properties: ["oslo"] }]
 }

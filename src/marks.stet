@@ -1,23 +1,18 @@
 // Reads the list of files that belong to one property, and marks them.
-import csv
 import ./chain { Chain }
 import ./problem
+import ./sheet
 
 const every_property = "*"
 
 // `path` names a file, or a folder and so all the files below it.
 pub data Mark { property: Text, path: Text, line: Int }
 
-data Row { property: Text, path: Text }
-
-Row is csv.Csv
-
 pub fn parse(text: Str) -> List<Mark> {
-  var rows = csv.named_reader(text, ','), marks = List<Mark>()
-  while rows.next() {
-    Row { property, path } = rows.decode<Row>(csv.RecordOptions { trim_cells: true })
-    marks.push(Mark { property, path: path.trim_suffix("/"), line: rows.line })
-  }
+  var marks = List<Mark>()
+  sheet.each_row(text, "property", "path", (property, path, line) => {
+    marks.push(Mark { property, path: path.trim_suffix("/"), line })
+  })
 
   marks
 }

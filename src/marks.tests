@@ -44,3 +44,9 @@ test "a mark that covers nothing is refused" {
   )
   expect marked_by(row) fails Problem { .. }
 }
+
+test "a list without its header is refused, and not taken for an empty one" {
+  expect parse(each("oslo,wifi.txt\n", "")) fails Problem {
+    message: "line 1: expected a header with the columns property and path",
+  }
+}
