@@ -107,7 +107,7 @@ table Shape    | file: Holding | below: Holding {
   marked_below | :absent       | :marked(0)
 }
 
-test "no layer needs a name as both a file and a folder" (shapes: List<List<Shape>>) {
+fn check_no_clash(shapes: [List<Shape>]) {
   files = place(shapes.map(hotels => hotels.map(shape => shape.file)))
   below = place(shapes.map(hotels => hotels.map(shape => shape.below)))
   expect not clashes(files.chain, below.chain)
@@ -116,5 +116,22 @@ test "no layer needs a name as both a file and a folder" (shapes: List<List<Shap
     for hotel, own in placed.properties {
       expect not clashes(own, below.regions[at].properties[hotel])
     }
+  }
+}
+
+test "no layer needs a name as both a file and a folder" (shapes: List<List<Shape>>) {
+  check_no_clash(shapes)
+}
+
+// Close votes come nearest to a clash, and generated chains seldom have them. So this tries every
+// region of four hotels, beside up to three regions with the file and up to three with the folder.
+test "no close vote makes a layer need a name as both a file and a folder" {
+  others = List.filled(each(0..=3), Shape.plain_file) + List.filled(each(0..=3), Shape.folder)
+  var shapes = others.map(shape => List.filled(1, shape))
+  kinds = Shape.all.size
+  for number in 0..kinds.pow(4) {
+    shapes.push(List.filled_by(4, hotel => Shape.all[number / kinds.pow(hotel) % kinds]))
+    check_no_clash(shapes)
+    shapes.truncate(others.size)
   }
 }

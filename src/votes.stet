@@ -61,8 +61,8 @@ pub spec fn saving(votes: [Answer], inherited: Answer, answer: Answer) -> Int {
 
 // Returns the answer that saves the most entries.
 //
-// A tie goes to the inherited answer, and then to `:not_found`. That keeps a layer from needing
-// both `a` and `a/b` when one hotel has a file where another has a folder.
+// A tie goes to the inherited answer, so nothing is raised for no gain, and then to `:not_found`,
+// since a marker is smaller than a copy.
 pub fn elect(votes: [Answer], inherited: Answer) -> Answer {
   claim every other: Answer {
     saving(votes, inherited, other) <= saving(votes, inherited, result)
