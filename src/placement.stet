@@ -81,8 +81,6 @@ fn place_region(hotels: [Holding], inherited: Answer) -> RegionPlacement {
   answer = votes.elect(hotel_votes(hotels), inherited)
   properties = hotels.map(holding => property_entry(holding, answer))
   proof entries_used(hotels, properties, answer)
-  proof best_saving(hotels, inherited, answer)
-  proof voters_are_unmarked(hotels)
   RegionPlacement { shared: entry_for(answer, inherited), properties }
 }
 
@@ -120,6 +118,8 @@ pub fn place(regions: [List<Holding>]) -> Placement {
     if other.serves(regions) { placement.cost() <= other.cost() }
   } by {
     total_at_least(regions, other.regions, other.chain)
+
+    // The other placement's chain entry lost the election, or tied.
     prove votes.saving(region_votes, :not_found, chain_answer(other.chain))
       <= votes.saving(region_votes, :not_found, answer)
   }

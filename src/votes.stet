@@ -72,7 +72,6 @@ pub fn elect(votes: [Answer], inherited: Answer) -> Answer {
 
   leaders = favorites(votes)
   leader = leaders.first() else return inherited
-  prove leaders.count_of(leader) > 0
   prove is_favorite(votes, leader)
   lead = votes.count(vote => vote == leader) - votes.count(vote => vote == inherited)
   if lead > 1 { leader } else { inherited }

@@ -57,7 +57,6 @@ proof fn entries_used(hotels: [Holding], properties: [Entry], answer: Answer) {
   claim properties.count(own => own != :nothing) == hotels.size - voters(hotels).count_of(answer)
 
   count_voters(hotels, answer)
-  entries_needed(hotels, properties, answer)
 }
 
 proof fn entries_needed(hotels: [Holding], properties: [Entry], answer: Answer) {
@@ -65,38 +64,9 @@ proof fn entries_needed(hotels: [Holding], properties: [Entry], answer: Answer) 
   require every at in 0..hotels.size { properties[at] != :nothing or votes_for(hotels[at], answer) }
   claim properties.count(own => own != :nothing)
     >= hotels.size - hotels.count(holding => votes_for(holding, answer))
-  claim if every at in 0..hotels.size {
-    (properties[at] == :nothing) == votes_for(hotels[at], answer)
-  } {
-    properties.count(own => own != :nothing)
-      == hotels.size - hotels.count(holding => votes_for(holding, answer))
-  }
 
   if hotels.size > 0 {
     entries_needed(hotels[..hotels.size - 1], properties[..hotels.size - 1], answer)
-  }
-}
-
-proof fn favorite_has_most(cast: [Answer], answer: Answer) {
-  claim cast.count_of(answer) <= most_among(cast, cast)
-  claim votes.is_favorite(cast, answer)
-    == (cast.size > 0 and cast.count_of(answer) == most_among(cast, cast))
-}
-
-proof fn best_saving(hotels: [Holding], inherited: Answer, answer: Answer) {
-  require every other: Answer {
-    votes.saving(voters(hotels), inherited, other)
-      <= votes.saving(voters(hotels), inherited, answer)
-  }
-
-  claim hotels.size - votes.saving(voters(hotels), inherited, answer)
-    <= least_cost(hotels, inherited)
-
-  cast = voters(hotels)
-  favorite_has_most(cast, inherited)
-  prove votes.saving(cast, inherited, inherited) <= votes.saving(cast, inherited, answer)
-  if cast.first_where(other => cast.count_of(other) == most_among(cast, cast)) is some(leader) {
-    prove votes.saving(cast, inherited, leader) <= votes.saving(cast, inherited, answer)
   }
 }
 
@@ -107,8 +77,6 @@ proof fn region_at_least(hotels: [Holding], placed: RegionPlacement, chain: Entr
   answer = resolve(:nothing, placed.shared, chain)
   entries_needed(hotels, placed.properties, answer)
   count_voters(hotels, answer)
-  favorite_has_most(voters(hotels), answer)
-  favorite_has_most(voters(hotels), chain_answer(chain))
 }
 
 proof fn total_at_least(regions: [List<Holding>], placed: [RegionPlacement], chain: Entry) {
@@ -146,7 +114,6 @@ proof fn count_region_votes(regions: [List<Holding>], favorites: [List<Answer>],
   if regions.size > 0 {
     last = regions.size - 1
     count_region_votes(regions[..last], favorites[..last], answer)
-    count_of_concat(favorites[..last].flat_map(answers => answers), favorites[last], answer)
   }
 }
 
