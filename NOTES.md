@@ -17,3 +17,26 @@
 4. The original sites are never changed, nor is anything else that was there. A preview writes
    nothing.
 5. The new tree appears whole or not at all, and is the one that the preview showed.
+
+## Other rules that a user would notice
+- A copy or a marker goes in a shared layer only if that makes the count smaller. So a file that
+  just one region has stays in that region, and with one region the chain's layer is empty.
+- Of equally good entries, a marker comes before a copy, and then the version of the hotel that's
+  first by region and name. The order of the rows in the lists doesn't matter.
+- Every hotel has a region. A name has to be usable as one folder's name, and case matters.
+- Both lists need their header. Cells are trimmed, and blank rows and other columns are ignored.
+- A hotel that's listed twice, or has no folder, is refused. So is a folder among the sites that
+  isn't listed, unless its name starts with a dot. Loose files there are ignored.
+- A mark that matches no file is refused, since it may be a typing mistake.
+- Every file in a site counts, dot files too. A link, a pipe or a device in a site is refused.
+- Empty folders, owners, times and folders' permissions aren't carried over. A private file stays
+  private and a program stays executable. A shared copy has the permissions of all the unmarked files
+  with its bytes below it, taken together.
+- The exceptions are the marked files, and each entry that replaces or hides a copy above it. A
+  marked file's line says so if the same bytes are shared from unmarked files.
+- `--out` can't exist yet or be inside the sites, and the folder above it has to exist. Every layer
+  gets a folder, even if it's empty.
+- A build plans afresh, and prints its own preview. It uses each file as it was when it was first
+  read, and stops with nothing built if one that it has to copy has changed since.
+- A killed build leaves a `.partial-tree-of-NAME` folder beside `--out`, which the next build removes.
+  A site that holds such a folder can't be built.

@@ -1,0 +1,6 @@
+property,region
+bergen,north
+oslo,north
+tromso,north
+bari,south
+rome,south

@@ -1,0 +1,2 @@
+property,path
+rome,wifi.txt

@@ -1,0 +1,1 @@
+<h1>Our spa</h1>
