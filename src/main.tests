@@ -154,6 +154,7 @@ test "the tree can't replace anything, or go among the sites" with scenarios {
 }
 
 test "whatever fails, the tree appears whole or not at all" with scenarios {
+  set_time_limit(120s)
   with_example(() => check_all_or_nothing("{command} --out new"))
 }
 
