@@ -3,7 +3,7 @@ import server/scenarios {
   CommandResult, check_all_or_nothing, check_concurrent, main_host, read_file, run_command,
   write_file,
 }
-import ./samples { SampleHotel }
+import ./samples { SampleChain, SamplePath }
 
 const command = "sites --hotels hotels.csv"
 
@@ -174,12 +174,7 @@ fn serve(path: Str, layers: [Text]) -> Text? {
   none
 }
 
-type SmallRegion = List<SampleHotel> where 1 <= it.size <= 4
-type SmallChain = List<SmallRegion> where 1 <= it.size <= 4
-
-test "each hotel resolves what it did before" (regions: SmallChain) with scenarios {
-  set_time_limit(120s)
-  chain = samples.chain_of(regions.map(hotels => copy hotels))
+fn check_build(chain: Chain) {
   scenarios.run(main, autostart: false, () => {
     var listed = "property,region\n", marked = "property,path\n"
     for region in chain.regions {
@@ -187,7 +182,7 @@ test "each hotel resolves what it did before" (regions: SmallChain) with scenari
         listed.add("{hotel.name},{region.name}\n")
         write_file("sites/{hotel.name}/index.html", "Welcome")
         for path, file in hotel.files {
-          write_file("sites/{hotel.name}/{path}", "version {file.version}")
+          write_file("sites/{hotel.name}/{path}", samples.texts[file.version])
           if file.is_marked { marked.add("{hotel.name},{path}\n") }
         }
       }
@@ -199,7 +194,7 @@ test "each hotel resolves what it did before" (regions: SmallChain) with scenari
     for region in chain.regions {
       for hotel in region.hotels {
         layers: List<Text> = ["properties/{hotel.name}", "regions/{region.name}", "chain"]
-        for path in samples.paths + ["index.html"] {
+        for path in SamplePath.all.map(at => at.path) + ["index.html"] {
           original = read_file("sites/{hotel.name}/{path}")
           expect serve(path, layers) == original
           if hotel.files.get(path)?.is_marked == true {
@@ -209,4 +204,17 @@ test "each hotel resolves what it did before" (regions: SmallChain) with scenari
       }
     }
   })
+}
+
+type SmallChain = SampleChain
+  where 1 <= it.regions.size <= 4, it.regions.all(region => 1 <= region.hotels.size <= 4)
+
+test "each hotel resolves what it did before" (sample: SmallChain) with scenarios {
+  set_time_limit(120s)
+  check_build(samples.chain_of(sample))
+}
+
+test "each hotel of a busy chain resolves what it did before" (seed: u64) with scenarios {
+  set_time_limit(120s)
+  check_build(samples.busy_chain(seed))
 }

@@ -1,10 +1,13 @@
 import ./problem { Problem }
-import ./samples { SampleHotel }
+import ./samples { Change, SampleChain, SampleRegion }
 
-// Returns the files that the rows mark, in a chain of two hotels that have both sample paths.
+// Returns the files that the rows mark, in a chain of two hotels that have a page and a logo.
 fn marked_by(rows: Str) -> List<Text> {
-  full = SampleHotel { page: :first, logo: :second }
-  var chain = samples.chain_of([[full], [full]])
+  var chain = samples.chain_of(SampleChain {
+    changes: [Change { at: :page, to: :first }, Change { at: :logo, to: :second }],
+    regions: List.filled(2, SampleRegion { hotels: [[]] }),
+  })
+
   apply(parse("property,path\n{rows}"), edit chain)
   chain.regions.flat_map(
     region => region.hotels.flat_map(

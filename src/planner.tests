@@ -1,4 +1,4 @@
-import ./samples { SampleHotel }
+import ./samples { SampleChain, SamplePath }
 
 fn listing(plan: Plan) -> List<Text> {
   var lines = List<Text>()
@@ -33,7 +33,7 @@ test "a shared copy isn't made from a marked file that has the same bytes" {
 }
 
 // The rest searches for the fewest entries from the spec's words. An entry is "" for nothing.
-const choices: List<Text> = ["", "hide", "0", "1"]
+const choices: List<Text> = ["", "hide", "0", "1", "2"]
 
 fn cheapest(cost_with: fn(Str) -> Int) -> Int {
   choices.map(entry => Int(entry != "") + cost_with(entry)).min() else panic("there are choices")
@@ -47,10 +47,26 @@ fn fewest_entries(chain: Chain, path: Str) -> Int {
   }))))
 }
 
-test "the whole plan has the fewest entries for each path" (hotels: List<List<SampleHotel>>) {
-  chain = samples.chain_of(hotels)
+fn check_fewest(chain: Chain) {
   lines = listing(make_plan(chain))
-  for path in samples.paths {
-    expect lines.count(line => line.contains(path)) == fewest_entries(chain, path)
+  for path in SamplePath.all.map(at => at.path) {
+    expect lines.count(line => line.contains(" {path} ")) == fewest_entries(chain, path)
   }
+}
+
+test "the whole plan has the fewest entries for each path" (sample: SampleChain, seed: u64) {
+  check_fewest(samples.chain_of(sample))
+  check_fewest(samples.busy_chain(seed))
+}
+
+fn uses_all_levels(plan: Plan, path: Str) -> Bool {
+  plan.chain.items.has(path)
+    and plan.regions.any(
+      region => region.shared.items.has(path) and region.properties.any(own => own.items.has(path))
+    )
+}
+
+test "busy chains often have a path with an entry at all three levels" {
+  plans = List.filled_by(20, seed => make_plan(samples.busy_chain(u64(seed))))
+  expect plans.count(plan => SamplePath.all.any(at => uses_all_levels(plan, at.path))) >= 5
 }

@@ -38,12 +38,12 @@ test "a file's name can't add lines or escapes to the preview" {
   expect render(planner.make_plan(chain), chain) == """
     New tree
       properties/r0h0/
-        files/a\u{fffd}\u{fffd}b  (200 bytes, from r0h0)
+        files/a\u{fffd}\u{fffd}b  (6 bytes, from r0h0)
 
     No exceptions
 
-    Before: 1 file in 1 hotel, 200 bytes
-    After:  1 copy and 0 hiding markers, 200 bytes
+    Before: 1 file in 1 hotel, 6 bytes
+    After:  1 copy and 0 hiding markers, 6 bytes
 
     """
 }
