@@ -3,6 +3,7 @@ import server/scenarios {
   CommandResult, check_all_or_nothing, check_concurrent, main_host, read_file, run_command,
   write_file,
 }
+import ./described { Tree }
 import ./samples { SampleChain, SamplePath }
 
 const command = "sites --hotels hotels.csv"
@@ -164,57 +165,87 @@ test "two builds of one folder at once leave one whole tree" with scenarios {
   )
 }
 
+// The rest builds drawn chains.
+
+// Writes the chain's sites and lists. The lists' rows are in reverse, since their order is free.
+fn write_chain(chain: Chain) {
+  var listed = "", marked = ""
+  for region in chain.regions {
+    for hotel in region.hotels {
+      listed = "{hotel.name},{region.name}\n{listed}"
+      io.make_folders("sites/{hotel.name}")
+      for path, file in hotel.files {
+        write_file("sites/{hotel.name}/{path}", samples.texts[file.version])
+        if file.is_marked { marked = "{hotel.name},{path}\n{marked}" }
+      }
+    }
+  }
+
+  write_file("hotels.csv", "property,region\n{listed}")
+  write_file("marks.csv", "property,path\n{marked}")
+}
+
+fn built_tree() -> Tree {
+  main_host().edit_disk(
+    disk => Map.of_pairs(
+      disk.files.filter_map(
+        (path, bytes) => path.strip_prefix("new/").map(name => ("{name}", bytes.utf8_lossy()))
+      )
+    )
+  )
+}
+
 // The server's lookup, as README.md gives it.
-fn serve(path: Str, layers: [Text]) -> Text? {
+fn serve(tree: Tree, path: Str, layers: [Text]) -> Text? {
   for layer in layers {
-    if read_file("new/{layer}/files/{path}") is some(text) { return text }
-    if read_file("new/{layer}/hidden/{path}") is not none { return none }
+    if tree.get("{layer}/files/{path}") is some(text) { return text }
+    if tree.has("{layer}/hidden/{path}") { return none }
   }
 
   none
 }
 
+fn check_sites(tree: Tree, chain: Chain) {
+  for region in chain.regions {
+    for hotel in region.hotels {
+      layers: List<Text> = ["properties/{hotel.name}", "regions/{region.name}", "chain"]
+      for path in SamplePath.all.map(at => at.path) {
+        file = hotel.files.get(path)
+        original = file.map(it => copy samples.texts[it.version])
+        expect serve(tree, path, layers) == original
+        if file?.is_marked == true { expect serve(tree, path, layers[..1]) == original }
+      }
+    }
+  }
+}
+
 fn check_build(chain: Chain) {
   scenarios.run(main, autostart: false, () => {
-    var listed = "property,region\n", marked = "property,path\n"
-    for region in chain.regions {
-      for hotel in region.hotels {
-        listed.add("{hotel.name},{region.name}\n")
-        write_file("sites/{hotel.name}/index.html", "Welcome")
-        for path, file in hotel.files {
-          write_file("sites/{hotel.name}/{path}", samples.texts[file.version])
-          if file.is_marked { marked.add("{hotel.name},{path}\n") }
-        }
-      }
-    }
+    write_chain(chain)
+    before = files_below("")
+    previewed = run_command("{command} --marks marks.csv")
+    expect files_below("") == before
 
-    write_file("hotels.csv", listed)
-    write_file("marks.csv", marked)
-    expect run_command("{command} --marks marks.csv --out new").exit_code == 0
-    for region in chain.regions {
-      for hotel in region.hotels {
-        layers: List<Text> = ["properties/{hotel.name}", "regions/{region.name}", "chain"]
-        for path in SamplePath.all.map(at => at.path) + ["index.html"] {
-          original = read_file("sites/{hotel.name}/{path}")
-          expect serve(path, layers) == original
-          if hotel.files.get(path)?.is_marked == true {
-            expect serve(path, layers[..1]) == original
-          }
-        }
-      }
-    }
+    built = run_command("{command} --marks marks.csv --out new")
+    expect files_below("") == (before + files_below("new/")).sorted()
+
+    tree = built_tree()
+    check_sites(tree, chain)
+    expect previewed == CommandResult { stdout: described.preview_of(tree, chain) }
+    expect built == CommandResult { stdout: "{previewed.stdout}Built new\n" }
   })
 }
 
 type SmallChain = SampleChain
   where 1 <= it.regions.size <= 4, it.regions.all(region => 1 <= region.hotels.size <= 4)
 
-test "each hotel resolves what it did before" (sample: SmallChain) with scenarios {
+test "a small chain is built as previewed, with the same sites" (sample: SmallChain)
+    with scenarios {
   set_time_limit(120s)
   check_build(samples.chain_of(sample))
 }
 
-test "each hotel of a busy chain resolves what it did before" (seed: u64) with scenarios {
+test "a busy chain is built as previewed, with the same sites" (seed: u64) with scenarios {
   set_time_limit(120s)
   check_build(samples.busy_chain(seed))
 }

@@ -1,0 +1,108 @@
+// Works out what the preview should have said, from the files that a build left on the disk. It
+// follows README.md and NOTES.md, and uses neither the plan nor the preview's code.
+import ./chain { Chain, Hotel }
+import ./samples { SamplePath }
+
+// Each file's contents, by its name in the new tree, such as chain/files/page.html.
+pub type Tree = Map<Text, Text>
+
+// A layer's folder, the hotels that look in it, and the layers that they look in next.
+data Level { folder: Text, hotels: List<Hotel>, above: List<Text> }
+
+fn levels(chain: Chain) -> List<Level> {
+  everyone = chain.regions.flat_map(region => copy region.hotels)
+  var found: List<Level> = [Level { folder: "chain", hotels: everyone, above: [] }]
+  for region in chain.regions {
+    folder = "regions/{region.name}"
+    found.push(Level { folder, hotels: region.hotels, above: ["chain"] })
+    for hotel in region.hotels {
+      found.push(Level {
+        folder: "properties/{hotel.name}",
+        hotels: [hotel],
+        above: [folder, "chain"],
+      })
+    }
+  }
+
+  found
+}
+
+fn sorted_paths() -> List<Text> { SamplePath.all.map(at => "{at.path}").sorted() }
+fn bytes(count: Int) -> Text { count.with_noun("byte", "bytes") }
+fn Level.is_shared(self) -> Bool { not @folder.starts_with("properties/") }
+
+fn source_of(level: Level, path: Str, text: Str) -> Text {
+  source = level.hotels.first_where(
+    hotel => hotel.files.get(path) is some(file)
+      and samples.texts[file.version] == text
+      and not (file.is_marked and level.is_shared())
+  )
+  source?.name else panic("no hotel may supply {level.folder}'s copy of {path}")
+}
+
+fn tree_section(tree: Tree, chain: Chain) -> Text {
+  var out = "New tree\n"
+  for level in levels(chain) {
+    var lines = ""
+    for path in sorted_paths() {
+      if tree.get("{level.folder}/files/{path}") is some(text) {
+        lines.add("    files/{path}  ({bytes(text.size)}, from {source_of(level, path, text)})\n")
+      }
+
+      if tree.get("{level.folder}/hidden/{path}") == "" { lines.add("    hidden/{path}\n") }
+    }
+
+    if lines != "" { out.add("  {level.folder}/\n{lines}") }
+  }
+
+  out
+}
+
+fn has_entry(tree: Tree, folder: Str, path: Str) -> Bool {
+  tree.has("{folder}/files/{path}") or tree.has("{folder}/hidden/{path}")
+}
+
+fn exception(tree: Tree, level: Level, path: Str) -> Text? {
+  if not has_entry(tree, level.folder, path) { return none }
+  text = tree.get("{level.folder}/files/{path}")
+  if not level.is_shared() and level.hotels[0].files.get(path)?.is_marked == true {
+    is_shared = tree.any(
+      (name, other) => not name.starts_with("properties/")
+        and name.contains("/files/")
+        and text == other
+    )
+    note = if is_shared { ", but unmarked files with the same bytes are shared" } else { "" }
+    return "keeps its marked file{note}"
+  }
+
+  above = try level.above.first_where(folder => has_entry(tree, folder, path))
+  if not tree.has("{above}/files/{path}") { return none }
+  "{if text is none { "hides" } else { "replaces" }} the copy in {above}"
+}
+
+fn exceptions_section(tree: Tree, chain: Chain) -> Text {
+  var out = ""
+  for path in sorted_paths() {
+    lines = levels(chain)
+      .filter_map(level => exception(tree, level, path).map(note => "    {level.folder} {note}\n"))
+    if not lines.is_empty() { out.add("  {path}\n{lines.join("")}") }
+  }
+
+  if out == "" { "No exceptions\n" } else { "Exceptions\n{out}" }
+}
+
+// Any file that isn't a marker counts as a copy, so a stray one spoils the totals.
+fn totals_section(tree: Tree, chain: Chain) -> Text {
+  hotels = levels(chain)[0].hotels
+  sizes = hotels.flat_map(hotel => hotel.files.map((_, file) => samples.texts[file.version].size))
+  markers = tree.count((name, _) => name.contains("/hidden/"))
+  before = "{sizes.size.with_noun("file", "files")} in {hotels.size.with_noun("hotel", "hotels")}"
+  copies = (tree.size - markers).with_noun("copy", "copies")
+  after = "{copies} and {markers.with_noun("hiding marker", "hiding markers")}"
+  kept_bytes = tree.values().sum(text => text.size)
+  "Before: {before}, {bytes(sizes.sum())}\nAfter:  {after}, {bytes(kept_bytes)}\n"
+}
+
+pub fn preview_of(tree: Tree, chain: Chain) -> Text {
+  "{tree_section(tree, chain)}\n{exceptions_section(tree, chain)}\n{totals_section(tree, chain)}"
+}
