@@ -142,6 +142,24 @@ test "a preview writes nothing, and a build adds just the tree that it showed" w
   })
 }
 
+test "a marked folder stays in each hotel, and a file with a longer name is shared" with scenarios {
+  scenarios.run(main, autostart: false, () => {
+    write_file("hotels.csv", "property,region\noslo,north\nbergen,north\n")
+    write_file("marks.csv", "property,path\n*,img\n")
+    for hotel in ["oslo", "bergen"] {
+      write_file("sites/{hotel}/img/staff/ann.jpg", "Ann")
+      write_file("sites/{hotel}/img2", "Pool")
+    }
+
+    expect run_command("{command} --marks marks.csv --out new").exit_code == 0
+    expect files_below("new/") == [
+      "new/properties/bergen/files/img/staff/ann.jpg=Ann",
+      "new/properties/oslo/files/img/staff/ann.jpg=Ann",
+      "new/regions/north/files/img2=Pool",
+    ]
+  })
+}
+
 test "the tree can't replace anything, or go among the sites" with scenarios {
   with_example(() => {
     write_file("old/keep.txt", "mine")

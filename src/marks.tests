@@ -1,14 +1,7 @@
 import ./problem { Problem }
-import ./samples { Change, SampleChain, SampleRegion }
+import ./samples { Change, SampleChain, SamplePath, SampleRegion }
 
-// Returns the files that the rows mark, in a chain of two hotels that have a page and a logo.
-fn marked_by(rows: Str) -> List<Text> {
-  var chain = samples.chain_of(SampleChain {
-    changes: [Change { at: :page, to: :first }, Change { at: :logo, to: :second }],
-    regions: List.filled(2, SampleRegion { hotels: [[]] }),
-  })
-
-  apply(parse("property,path\n{rows}"), edit chain)
+fn marked_files(chain: Chain) -> List<Text> {
   chain.regions.flat_map(
     region => region.hotels.flat_map(
       hotel => hotel.files.filter_map((path, file) => if file.is_marked {
@@ -20,14 +13,32 @@ fn marked_by(rows: Str) -> List<Text> {
   )
 }
 
+// Returns the files that the rows mark, in a chain of two hotels that have the same four files.
+fn marked_by(rows: Str) -> List<Text> {
+  var chain = samples.chain_of(SampleChain {
+    changes: [SamplePath.page, :logo, :icon, :img2].map(at => Change { at, to: :first }),
+    regions: List.filled(2, SampleRegion { hotels: [[]] }),
+  })
+
+  apply(parse("property,path\n{rows}"), edit chain)
+  marked_files(chain)
+}
+
 test "a mark covers one hotel's file, or every hotel's" {
   expect marked_by("").is_empty()
   expect marked_by("r1h0,page.html") == ["r1h0 page.html"]
   expect marked_by("*,page.html\nr1h0,page.html") == ["r0h0 page.html", "r1h0 page.html"]
 }
 
-test "a mark on a folder covers the files below it" {
-  expect marked_by("r0h0,{each("img", "img/")}") == ["r0h0 img/logo.svg"]
+test "a mark on a folder covers the files at every depth below it" {
+  slash = each("", "/")
+  expect marked_by("r0h0,img{slash}") == ["r0h0 img/logo.svg", "r0h0 img/icons/wifi.svg"]
+  expect marked_by("r0h0,img/icons{slash}") == ["r0h0 img/icons/wifi.svg"]
+}
+
+test "a mark on img and one on img2 have nothing in common" {
+  expect not marked_by("*,img").any(file => file.ends_with("img2"))
+  expect marked_by("*,img2") == ["r0h0 img2", "r1h0 img2"]
 }
 
 test "a mark that covers nothing is refused" {
@@ -38,6 +49,10 @@ test "a mark that covers nothing is refused" {
   row = each(
     "r9h9,page.html",
     "*,im",
+    "*,img/ico",
+    "*,icons",
+    "*,IMG",
+    "r0h,img",
     "*,logo.svg",
     "*,/page.html",
     "*,*.html",
@@ -51,5 +66,53 @@ test "a mark that covers nothing is refused" {
 test "a list without its header is refused, and not taken for an empty one" {
   expect parse(each("oslo,wifi.txt\n", "")) fails Problem {
     message: "line 1: expected a header with the columns property and path",
+  }
+}
+
+// The rest compares a list of marks, from its text on, with the files that each row should cover.
+
+table Target | written: Str         | covered: List<SamplePath> {
+  page       | "page.html"          | [:page]
+  img        | "img"                | [:img, :logo, :icon]
+  img_folder | " img/ "             | [:img, :logo, :icon]
+  logo       | "img/logo.svg"       | [:logo]
+  icons      | "img/icons"          | [:icon]
+  icon       | "img/icons/wifi.svg" | [:icon]
+  img2       | "img2"               | [:img2]
+}
+
+table Owner | written: Str {
+  everyone  | "*"
+  first     | "r0h0"
+  second    | "r1h0"
+}
+
+data Row { owner: Owner, target: Target }
+type Rows = List<Row> where it.size <= 3
+
+test "the rows mark just the files that they name" (rows: Rows, seed: u64) {
+  var chain = samples.busy_chain(seed)
+  var expected = copy chain, used = Set<Size>()
+  for edit region in expected.regions {
+    for edit hotel in region.hotels {
+      for path, edit file in hotel.files {
+        for at, row in rows {
+          is_owner = row.owner is :everyone or row.owner.written == hotel.name
+          if is_owner and row.target.covered.any(sample => sample.path == path) {
+            file.is_marked = true
+            used.add(at)
+          }
+        }
+      }
+    }
+  }
+
+  lines = rows.map(row => "{row.owner.written},{row.target.written}\n")
+  marks = parse("property,path\n{lines.join("")}")
+  if used.size < rows.size {
+    expect apply(marks, edit chain) fails Problem { .. }
+  } else {
+    apply(marks, edit chain)
+    expect chain == expected
   }
 }
