@@ -30,7 +30,7 @@
 - A mark that matches no file is refused, since it may be a typing mistake.
 - Every file in a site counts, dot files too. A link, a pipe or a device in a site is refused.
 - Empty folders, owners, times and folders' permissions aren't carried over. A private file stays
-  private and a program stays executable. A shared copy has the permissions of all the unmarked files
+  private, even if only a folder kept it so, and a program stays executable. A shared copy has the permissions of all the unmarked files
   with its bytes below it, taken together.
 - The exceptions are the marked files, and each entry that replaces or hides a copy above it. A
   marked file's line says so if the same bytes are shared from unmarked files.

@@ -1,11 +1,12 @@
 // The chain as it is today: a full site for each hotel.
+import ./permissions { Mode }
 import ./votes { Version }
 
 // Two files count as having the same bytes if these are equal.
 pub data Content { sha256: [u8; 32], size: Int }
 
-// `mode` is the file's permission bits.
-pub data SiteFile { version: Version, mode: Int = 0o644, is_marked: Bool = false }
+// `mode` leaves out the permissions of anyone whom a folder above the file keeps out.
+pub data SiteFile { version: Version, mode: Mode = 0o644, is_marked: Bool = false }
 
 // The keys of `files` are paths within the site, such as img/logo.png.
 pub data Hotel { name: Text, files: Map<Text, SiteFile> }

@@ -4,6 +4,7 @@ import io
 import sha256
 import ./chain { Chain, Content, Hotel, Region, SiteFile }
 import ./hierarchy
+import ./permissions { Mode }
 import ./problem { Problem }
 import ./votes { Version }
 
@@ -29,12 +30,28 @@ fn refuse_unlisted(sites: io.Folder, listed: [hierarchy.Region]) {
   }
 }
 
+fn mode_of(opened: any file_details.Opened) -> Mode {
+  file_details.metadata_of(opened).mode & 0o777
+}
+
+// Returns "" for a name at the top of its site.
+fn folder_above(path: Str) -> Str {
+  (folder, name) = path.cut_last('/')
+  if name is none { "" } else { folder }
+}
+
 // Gives each content that isn't in `versions` yet the next number.
 fn read_hotel(sites: io.Folder, name: Str, edit versions: Map<Content, Version>) -> Hotel {
   site = sites.subfolder(name)
   var files = Map<Text, SiteFile>()
+  var folders = Map<Text, Mode>()
+  folders[""] = permissions.within(mode_of(site), mode_of(sites))
   for entry in site.walk(enter: _ => true) {
-    if entry.stat.kind is :folder { continue }
+    above = folders.get(folder_above(entry.name)) else panic("a folder comes before what's in it")
+    if entry.stat.kind is :folder {
+      folders[entry.name] = permissions.within(mode_of(site.subfolder(entry.name)), above)
+      continue
+    }
 
     // A link may lead somewhere else from another layer, and leaving it out would lose a path.
     if entry.stat.kind is not :file {
@@ -46,7 +63,7 @@ fn read_hotel(sites: io.Folder, name: Str, edit versions: Map<Content, Version>)
     next_version = versions.size
     files[entry.name] = SiteFile {
       version: versions.get_or_insert(content, next_version),
-      mode: file_details.metadata_of(file).mode & 0o777,
+      mode: permissions.within(mode_of(file), above),
     }
   }
 

@@ -10,6 +10,9 @@ for hotel in a b; do
   echo 'exit 0' > sites/$hotel/login.cgi
   echo "key of $hotel" > sites/$hotel/key.pem
 done
+mkdir -p sites/a/staff/rota
+echo Ann > sites/a/staff/rota/monday
+chmod 700 sites/a/staff
 chmod 600 sites/a/index.html sites/a/key.pem
 chmod 755 sites/*/login.cgi
 
@@ -24,3 +27,4 @@ expect_mode 644 new/regions/north/files/index.html
 expect_mode 755 new/regions/north/files/login.cgi
 expect_mode 600 new/properties/a/files/key.pem
 expect_mode 644 new/properties/b/files/key.pem
+expect_mode 600 new/properties/a/files/staff/rota/monday
