@@ -8,6 +8,9 @@
   has the same bytes as other hotels' unmarked files, those may still be shared, and the marked one
   stays in its property's folder as well. Bytes that only marked files hold are never shared.
 - **Is "fewest" a count or a size?** Here it's a count, in which a copy and a marker are one each.
+- **What permissions should one copy have, if the hotels' files differed?** The spec is silent on
+  permissions. Here no hotel's server is locked out, so 600 and 644 give 644; mark a file to keep its
+  own. And one hotel's loose file can't open the others' page to changes, so 666 and 644 give 644.
 
 ## Rules that must always hold
 1. Every hotel serves exactly the paths and bytes that it did before: nothing lost, changed or added.
@@ -29,9 +32,16 @@
   isn't listed, unless its name starts with a dot. Loose files there are ignored.
 - A mark that matches no file is refused, since it may be a typing mistake.
 - Every file in a site counts, dot files too. A link, a pipe or a device in a site is refused.
-- Empty folders, owners, times and folders' permissions aren't carried over. A private file stays
-  private, even if only a folder kept it so, and a program stays executable. A shared copy has the permissions of all the unmarked files
-  with its bytes below it, taken together.
+- Empty folders, owners, groups, times, access lists and the set-ID and sticky bits aren't carried
+  over. Nor are folders' permissions: new folders and markers follow the umask, so the names in a
+  private folder can be listed.
+- A property's own copy has its file's permissions, whatever the umask is. But the group or the
+  others get none if they couldn't enter every folder on the way to the file, from SITES down. So a
+  644 file in a 700 folder becomes 600. Folders above SITES aren't looked at.
+- A shared copy combines those permissions of all the unmarked files with its path and bytes below
+  it. It can be read or run by whoever could do so with any of them, so a private file stays private
+  unless it's shared with one that wasn't. The group or the others can write it only if they could
+  write all of them.
 - The exceptions are the marked files, and each entry that replaces or hides a copy above it. A
   marked file's line says so if the same bytes are shared from unmarked files.
 - `--out` can't exist yet or be inside the sites, and the folder above it has to exist. Every layer

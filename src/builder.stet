@@ -1,9 +1,10 @@
 // Writes a plan's tree to a new folder.
-import file_trees { TreeWriter }
+import file_trees
 import io
-import system
+import sha256 { Sha256 }
+import system { EntryMetadata }
 import ./chain { Chain, Content }
-import ./layers { Plan }
+import ./layers { Copy, Plan }
 import ./problem { Problem }
 import ./sites
 
@@ -27,28 +28,81 @@ pub fn check_destination(out: Path, sites_folder: Path) {
   if io.exists(out) { fail Problem { message: "{out} already exists" } }
 }
 
-// One file may stand in for a thousand hotels', so it has to be what it was when it was compared.
-fn add_copy(edit tree: TreeWriter, name: Str, mode: Int, source: io.File, expected: Content) {
-  tree.add_file(name, mode, add => {
-    if sites.read_content(source, chunk => add(chunk)) != expected {
-      fail Problem { message: "{source.name} changed during the run" }
-    }
-  })
-}
+// One thing to create, by its name in the new tree.
+type Job = folder(Text) | marker(Text) | file(name: Text, path: Text, Copy)
 
-// The folder `out` appears whole or not at all. Even an empty layer gets its folder.
-pub fn build(plan: Plan, chain: Chain, sites_folder: io.Folder, out: Path) {
-  file_trees.save_tree_with(out, tree_options, tree => plan.each_layer(layer => {
-    tree.add_folder(layer.folder)
+// Lists each folder once, before what's in it. Even an empty layer gets its folder.
+fn jobs_for(plan: Plan) -> List<Job> {
+  var jobs = List<Job>(), folders = Set<Text>()
+  plan.each_layer(layer => {
+    add_folders(edit jobs, edit folders, "{layer.folder}/")
     for path, item in layer.items {
       name = "{layer.folder}/{item.location(path)}"
-      match item {
-        :marker => tree.add_file(name, _ => {})
-        :file(file) => {
-          source = sites_folder.open("{file.source}/{path}")
-          add_copy(edit tree, name, file.mode, source, chain.contents[file.version])
+      add_folders(edit jobs, edit folders, name)
+      jobs.push(match item {
+        :marker => :marker(name)
+        :file(file) => :file(name, path, file)
+      })
+    }
+  })
+
+  jobs
+}
+
+// Adds the folders above `name` that aren't among `folders` yet.
+fn add_folders(edit jobs: List<Job>, edit folders: Set<Text>, name: Str) {
+  for at, byte in name.bytes {
+    if byte == '/' and not folders.has(name[..at]) {
+      folders.add(name[..at])
+      jobs.push(:folder(name[..at]))
+    }
+  }
+}
+
+// A file that's being copied.
+type Source { file: io.File, expected: Content, at: Size = 0, hash: Sha256 = Sha256.new() }
+
+// Adds the next piece to `bytes`, and returns false if there's none. One file may stand in for a
+// thousand hotels', so it has to be what it was when it was compared.
+fn Source.add_piece(edit self, edit bytes: List<u8>) -> Bool {
+  if @at <= @expected.size and @file.next_at(edit @at) is some(piece) {
+    @hash.add(piece)
+    bytes.extend(piece)
+    return true
+  }
+
+  if sites.content_of(@hash) != @expected {
+    fail Problem { message: "{@file.name} changed during the run" }
+  }
+
+  false
+}
+
+// The folder `out` appears whole or not at all. The simpler `save_tree_with` won't do, since it
+// can't give a file an exact mode.
+pub fn build(plan: Plan, chain: Chain, sites_folder: io.Folder, out: Path) {
+  jobs = jobs_for(plan)
+  var done = 0, copying: Source? = none
+  keep = file_trees.Preserve { times: false, modes: true }
+  _ = file_trees.save_tree_preserving(out, tree_options, keep, none, (_, edit bytes) => {
+    if edit copying is some(source) {
+      if source.add_piece(edit bytes) { return :bytes }
+      copying = none
+    }
+
+    job = jobs.get(done) else return :done
+    done += 1
+    match job {
+      :folder(name) => :folder(name, EntryMetadata {})
+      :marker(name) => :file(name, EntryMetadata {})
+      :file(name, path, file) => {
+        copying = Source {
+          file: sites_folder.open("{file.source}/{path}"),
+          expected: chain.contents[file.version],
         }
+
+        :file(name, EntryMetadata { mode: file.mode })
       }
     }
-  }))
+  })
 }

@@ -1,8 +1,9 @@
 // The new tree: a layer for the chain, for each region and for each property.
+import ./permissions { Mode }
 import ./votes { Version }
 
 // `source` is the hotel whose file is copied.
-pub data Copy { version: Version, source: Text, mode: Int }
+pub data Copy { version: Version, source: Text, mode: Mode }
 pub type Item = marker | file(Copy)
 
 // Where the item goes inside its layer's folder. Markers are kept apart from copies, so that no

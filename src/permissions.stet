@@ -13,3 +13,17 @@ pub fn within(mode: Mode, folder: Mode) -> Mode {
 
   mode & (0o700 | ((folder & 0o011) * 0o7))
 }
+
+// The permissions to write, other than the owner's.
+const others_write = 0o022
+
+// Returns the mode of one copy that stands for two files.
+pub fn combined(a: Mode, b: Mode) -> Mode {
+  // Nobody is locked out of reading or running it, and it allows nothing that neither file did.
+  claim result & 0o755 == (a | b) & 0o755
+
+  // One hotel's loose permissions can't let people change another hotel's page.
+  claim result & 0o022 == a & b & 0o022
+
+  ((a | b) & ~others_write) | (a & b)
+}

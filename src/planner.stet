@@ -2,6 +2,7 @@
 import ./audit
 import ./chain { Chain, Hotel, SiteFile }
 import ./layers { Copy, Item, Layer, Plan, RegionLayers }
+import ./permissions
 import ./placement { Entry, Holding, Placement }
 import ./votes { Version }
 
@@ -40,13 +41,13 @@ fn place_path(chain: Chain, holders: [Holder]) -> Placement {
   placement.place(holdings)
 }
 
-// A shared copy is never made from a marked file. It gets every permission that the files it stands
-// for had, so that one hotel's private copy can't lock the others' servers out.
+// A shared copy is never made from a marked file. It combines the permissions of the files it
+// stands for, so that one hotel's private copy can't lock the others' servers out.
 fn shared_copy(version: Version, below: [Holder]) -> Copy {
   alike = below.filter(holder => holder.holding() == :unmarked(version))
   source = alike.first() else panic("a version is only shared if an unmarked file has it")
-  var mode = 0
-  for holder in alike { mode |= holder.file.mode }
+  var mode = source.file.mode
+  for holder in alike { mode = permissions.combined(mode, holder.file.mode) }
   Copy { version, source: source.name, mode }
 }
 

@@ -1,22 +1,19 @@
 // Reads the hotels' sites, from a folder that has a subfolder for each property.
 import file_details
 import io
-import sha256
+import sha256 { Sha256 }
 import ./chain { Chain, Content, Hotel, Region, SiteFile }
 import ./hierarchy
 import ./permissions { Mode }
 import ./problem { Problem }
 import ./votes { Version }
 
-// Passes the file to `each_chunk` a piece at a time, and returns what it held.
-pub fn read_content<E>(file: io.File, each_chunk: fn([u8]) fails E) -> Content {
-  var hash = sha256.Sha256.new()
-  file.read_with(chunk => {
-    hash.add(chunk)
-    each_chunk(chunk)
-  })
+pub fn content_of(hash: Sha256) -> Content { Content { sha256: hash.digest(), size: hash.size() } }
 
-  Content { sha256: hash.digest(), size: hash.size() }
+fn read_content(file: io.File) -> Content {
+  var hash = Sha256.new()
+  file.read_with(chunk => hash.add(chunk))
+  content_of(hash)
 }
 
 // A hotel that was left off the list would have no site in the new tree.
@@ -59,7 +56,7 @@ fn read_hotel(sites: io.Folder, name: Str, edit versions: Map<Content, Version>)
     }
 
     file = site.open(entry.name)
-    content = read_content(file, _ => {})
+    content = read_content(file)
     next_version = versions.size
     files[entry.name] = SiteFile {
       version: versions.get_or_insert(content, next_version),

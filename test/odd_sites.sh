@@ -8,6 +8,7 @@ head -c 3000000 /dev/urandom > video
 for hotel in a b c d e; do
   mkdir -p sites/$hotel/hidden
   cp video sites/$hotel/video.mp4
+  head -c 1048576 /dev/zero > sites/$hotel/blank.img
   : > sites/$hotel/hidden/empty
   echo deny > sites/$hotel/.htaccess
   echo $hotel > "sites/$hotel/$(printf 'caf\351 \n menu')"
