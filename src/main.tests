@@ -1,8 +1,11 @@
 // These tests run the real main on a simulated machine.
+import file_details
+import random
 import server/scenarios {
   CommandResult, check_all_or_nothing, check_concurrent, main_host, read_file, run_command,
   write_file,
 }
+import ./chain { Hotel }
 import ./described { Tree }
 import ./samples { SampleChain, SamplePath }
 
@@ -266,4 +269,78 @@ test "a small chain is built as previewed, with the same sites" (sample: SmallCh
 test "a busy chain is built as previewed, with the same sites" (seed: u64) with scenarios {
   set_time_limit(120s)
   check_build(samples.busy_chain(seed))
+}
+
+// Gives each file and folder of the sites a mode. Returns the part of each file's mode that can be
+// used through the folders above it, by its name below sites/.
+fn draw_modes(seed: u64) -> Map<Text, Int> {
+  file_modes = [0o644, 0o644, 0o664, 0o666, 0o600, 0o640, 0o444, 0o400, 0o755, 0o500]
+  folder_modes = [0o755, 0o755, 0o755, 0o755, 0o775, 0o711, 0o750, 0o705, 0o744, 0o700]
+  var rng = random.new(seed), folders = Map<Text, Int>(), usable = Map<Text, Int>()
+  for entry in io.walk("sites", _ => true) {
+    is_folder = entry.stat.kind is :folder
+    var mode = if is_folder { folder_modes[rng.below(10)] } else { file_modes[rng.below(10)] }
+    file_details.chmod(entry.path, mode)
+    if is_folder {
+      folders[entry.name] = mode
+      continue
+    }
+
+    for folder, folder_mode in folders {
+      if not entry.name.starts_with("{folder}/") { continue }
+      if folder_mode & 0o010 == 0 { mode &= 0o707 }
+      if folder_mode & 0o001 == 0 { mode &= 0o770 }
+    }
+
+    usable[entry.name] = mode
+  }
+
+  usable
+}
+
+fn built_mode(folder: Str, path: Str) -> Int? {
+  file_details.metadata_in(io.Folder.open_to_read("new"), "{folder}/files/{path}")
+    .map(found => found.mode & 0o7777)
+}
+
+// Checks the mode of each copy in one layer, which serves the hotels `below`.
+fn check_modes(tree: Tree, usable: Map<Text, Int>, folder: Str, below: [Hotel]) {
+  is_own = folder.starts_with("properties/")
+  for path in SamplePath.all.map(at => at.path) {
+    text = tree.get("{folder}/files/{path}") else continue
+    alike = below.filter(
+      hotel => hotel.files.get(path) is some(file)
+        and samples.texts[file.version] == text
+        and (is_own or not file.is_marked)
+    )
+    modes = alike.map(hotel => usable["{hotel.name}/{path}"])
+    var expected = 0
+    for bit in [0o400, 0o200, 0o100, 0o040, 0o010, 0o004, 0o001] {
+      if modes.any(mode => mode & bit != 0) { expected += bit }
+    }
+
+    for bit in [0o020, 0o002] {
+      if modes.all(mode => mode & bit != 0) { expected += bit }
+    }
+
+    expect built_mode(folder, path) == expected
+  }
+}
+
+test "each copy gets the permissions that NOTES.md gives it" (seed: u64) with scenarios {
+  set_time_limit(120s)
+  chain = samples.busy_chain(seed)
+  scenarios.run(main, autostart: false, () => {
+    write_chain(chain)
+    usable = draw_modes(seed)
+    expect run_command("{command} --marks marks.csv --out new").exit_code == 0
+    tree = built_tree()
+    check_modes(tree, usable, "chain", chain.regions.flat_map(region => copy region.hotels))
+    for region in chain.regions {
+      check_modes(tree, usable, "regions/{region.name}", region.hotels)
+      for hotel in region.hotels {
+        check_modes(tree, usable, "properties/{hotel.name}", [hotel])
+      }
+    }
+  })
 }
