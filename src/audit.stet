@@ -2,6 +2,7 @@
 // with the planner.
 import ./chain { Chain, Hotel }
 import ./layers { Layer, Plan }
+import ./rules
 import ./votes { Version }
 
 // The layers that one hotel's server looks in, in order.
@@ -17,8 +18,8 @@ fn is_unchanged(hotel: Hotel, stack: Stack, path: Str) -> Bool {
 }
 
 fn serves_same_site(hotel: Hotel, stack: Stack) -> Bool {
-  claim if result {
-    every path: Text { is_unchanged(hotel, stack, path) }
+  claim result == every path: Text {
+    rules.served(stack.own, stack.region, stack.chain, path) == hotel.files.get(path)?.version
   }
 
   hotel.files.all((path, _) => is_unchanged(hotel, stack, path))
@@ -32,6 +33,14 @@ fn is_copied_from(layer: Layer, path: Str, hotel: Hotel) -> Bool {
 }
 
 fn keeps_marked_files(hotel: Hotel, stack: Stack) -> Bool {
+  claim result == every path: Text {
+    if rules.is_marked(hotel, path) {
+      rules.source(stack.own, path) == hotel.name
+        and rules.source(stack.region, path) != hotel.name
+        and rules.source(stack.chain, path) != hotel.name
+    }
+  }
+
   hotel.files.all(
     (path, file) => not file.is_marked
       or (is_copied_from(stack.own, path, hotel)
@@ -42,6 +51,8 @@ fn keeps_marked_files(hotel: Hotel, stack: Stack) -> Bool {
 
 // Returns whether every hotel serves what it did before, and keeps its marked files to itself.
 pub fn passes(plan: Plan, chain: Chain) -> Bool {
+  claim result == rules.are_kept(plan, chain)
+
   if plan.regions.size != chain.regions.size { return false }
   for at, region in chain.regions {
     layers = plan.regions[at]

@@ -1,6 +1,6 @@
 import ./layers { Copy }
 import ./planner
-import ./samples
+import ./samples { SampleFile }
 
 // The plan has the page in the region's layer, a marker for r0h3 and a copy for r0h4.
 fn passes_after(change: fn(edit Plan)) -> Bool {
@@ -36,4 +36,11 @@ test "a marked file that left its folder or was shared is caught" {
 test "a missing layer is caught" {
   expect not passes_after(plan => plan.regions[0].properties.truncate(4))
   expect not passes_after(plan => plan.regions.clear())
+}
+
+test "a file that's added for any one hotel is caught" {
+  chain = samples.pages(List.filled(3, List.filled(3, SampleFile.first)))
+  var plan = planner.make_plan(chain)
+  put(edit plan.regions[each(0..3)].properties[each(0..3)], "extra", 0, "r0h0")
+  expect not passes(plan, chain)
 }

@@ -4,6 +4,7 @@ import ./chain { Chain, Hotel, SiteFile }
 import ./layers { Copy, Item, Layer, Plan, RegionLayers }
 import ./permissions
 import ./placement { Entry, Holding, Placement }
+import ./rules
 import ./votes { Version }
 
 // A hotel that has some path, by its position in the Chain.
@@ -87,7 +88,7 @@ fn add_path(edit plan: Plan, chain: Chain, path: Str, holders: [Holder]) {
 
 // Each layer's items come out sorted by path.
 pub fn make_plan(chain: Chain) -> Plan {
-  claim audit.passes(result, chain)
+  claim rules.are_kept(result, chain)
 
   holders = holders_by_path(chain)
   var plan = empty_plan(chain)
