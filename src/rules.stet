@@ -1,7 +1,7 @@
 // What NOTES.md's first three rules ask of a whole plan, for claims to use. Each is about one path,
 // and none calls the planner's code or the audit's.
-import ./chain { Chain, Hotel }
-import ./layers { Item, Layer, Plan }
+import ./chain { Chain, Hotel, Region }
+import ./layers { Copy, Layer, Plan, RegionLayers }
 import ./votes { Version }
 
 // The plan has a layer for each region and each hotel.
@@ -51,5 +51,80 @@ pub spec fn keeps_marked_files_home(plan: Plan, chain: Chain, path: Str) -> Bool
 pub spec fn are_kept(plan: Plan, chain: Chain) -> Bool {
   fits(plan, chain) and every path: Text {
     serves_same_sites(plan, chain, path) and keeps_marked_files_home(plan, chain, path)
+  }
+}
+
+// A copy in a property's layer is of that hotel's own file, and has its mode.
+pub spec fn copies_own_file(own: Layer, hotel: Hotel, path: Str) -> Bool {
+  if own.items.get(path) is some(:file(made)) {
+    made.source == hotel.name
+      and hotel.files.get(path) is some(file)
+      and made.version == file.version
+      and made.mode == file.mode
+  } else {
+    true
+  }
+}
+
+pub spec fn may_share(hotel: Hotel, path: Str, made: Copy) -> Bool {
+  made.source == hotel.name
+    and hotel.files.get(path) is some(file)
+    and made.version == file.version
+    and not file.is_marked
+}
+
+pub spec fn region_has_true_sources(layers: RegionLayers, region: Region, path: Str) -> Bool {
+  layers.properties.size == region.hotels.size
+    and (every at, hotel in region.hotels { copies_own_file(layers.properties[at], hotel, path) })
+    and if layers.shared.items.get(path) is some(:file(made)) {
+      any hotel in region.hotels { may_share(hotel, path, made) }
+    } else {
+      true
+    }
+}
+
+// Every copy is made from a hotel below its layer that has that version. For a shared copy, that
+// hotel's file isn't marked.
+pub spec fn has_true_sources(plan: Plan, chain: Chain, path: Str) -> Bool {
+  fits(plan, chain)
+    and (every at, region in chain.regions {
+      region_has_true_sources(plan.regions[at], region, path)
+    })
+    and if plan.chain.items.get(path) is some(:file(made)) {
+      any region in chain.regions {
+        any hotel in region.hotels { may_share(hotel, path, made) }
+      }
+    } else {
+      true
+    }
+}
+
+// Every hotel is served what it had, and from its own layer if its file is marked.
+pub spec fn is_allowed(plan: Plan, chain: Chain, path: Str) -> Bool {
+  serves_same_sites(plan, chain, path) and every at, region in chain.regions {
+    every position, hotel in region.hotels {
+      if is_marked(hotel, path) { plan.regions[at].properties[position].items.has(path) }
+    }
+  }
+}
+
+// Each layer goes where the server looks for it.
+pub spec fn has_right_folders(plan: Plan, chain: Chain) -> Bool {
+  fits(plan, chain) and plan.chain.folder == "chain" and every at, region in chain.regions {
+    plan.regions[at].shared.folder == "regions/{region.name}"
+      and every position, hotel in region.hotels {
+        plan.regions[at].properties[position].folder == "properties/{hotel.name}"
+      }
+  }
+}
+
+// No two hotels have one name. The list of hotels is refused otherwise.
+pub spec fn has_distinct_names(chain: Chain) -> Bool {
+  every a, first in chain.regions {
+    every b, second in chain.regions {
+      every i, one in first.hotels {
+        every j, other in second.hotels { one.name != other.name or (a == b and i == j) }
+      }
+    }
   }
 }
