@@ -183,6 +183,7 @@ fn add_path(edit plan: Plan, chain: Chain, path: Str, holders: [Holder]) {
   }
 
   proof allowed_if_placed(plan, chain, path, holdings, placed)
+  proof fewest_if_placed(plan, chain, path, holdings, placed)
 }
 
 // These claims hold without the audit. By the last one, the audit never refuses the plan.
@@ -190,6 +191,7 @@ fn gather(chain: Chain) -> Plan {
   claim rules.has_right_folders(result, chain)
   claim every path: Text { rules.is_allowed(result, chain, path) }
   claim every path: Text { rules.has_true_sources(result, chain, path) }
+  claim every path: Text { rules.has_fewest_entries(result, chain, path) }
   claim if rules.has_distinct_names(chain) { rules.are_kept(result, chain) }
 
   holders = holders_by_path(chain)
@@ -228,6 +230,7 @@ pub fn make_plan(chain: Chain) -> Plan {
   claim rules.are_kept(result, chain)
   claim rules.has_right_folders(result, chain)
   claim every path: Text { rules.has_true_sources(result, chain, path) }
+  claim every path: Text { rules.has_fewest_entries(result, chain, path) }
 
   plan = gather(chain)
   if not audit.passes(plan, chain) { panic("the plan would change what a hotel serves") }

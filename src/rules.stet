@@ -128,3 +128,18 @@ pub spec fn has_distinct_names(chain: Chain) -> Bool {
     }
   }
 }
+
+pub spec fn region_entry_count(layers: RegionLayers, path: Str) -> Int {
+  Int(layers.shared.items.has(path)) + layers.properties.count(own => own.items.has(path))
+}
+
+// The number of copies and markers.
+pub spec fn entry_count(plan: Plan, path: Str) -> Int {
+  Int(plan.chain.items.has(path)) + plan.regions.sum(layers => region_entry_count(layers, path))
+}
+
+pub spec fn has_fewest_entries(plan: Plan, chain: Chain, path: Str) -> Bool {
+  every other: Plan {
+    if is_allowed(other, chain, path) { entry_count(plan, path) <= entry_count(other, path) }
+  }
+}

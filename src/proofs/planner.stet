@@ -120,7 +120,9 @@ spec fn plan_changes_only(after: Plan, before: Plan, path: Str) -> Bool {
 }
 
 spec fn is_settled(plan: Plan, chain: Chain, path: Str) -> Bool {
-  rules.is_allowed(plan, chain, path) and rules.has_true_sources(plan, chain, path)
+  rules.is_allowed(plan, chain, path)
+    and rules.has_true_sources(plan, chain, path)
+    and rules.has_fewest_entries(plan, chain, path)
 }
 
 proof fn allowed_if_placed(
@@ -134,16 +136,84 @@ proof fn allowed_if_placed(
   claim rules.is_allowed(plan, chain, path) == placed.serves(holdings)
 }
 
+spec fn region_placement_at(layers: RegionLayers, path: Str) -> RegionPlacement {
+  claim region_has_entries(layers, path, result)
+
+  RegionPlacement {
+    shared: entry_at(layers.shared, path),
+    properties: layers.properties.map(own => entry_at(own, path)),
+  }
+}
+
+// Any plan, seen at one path, is a placement.
+spec fn placement_at(plan: Plan, path: Str) -> Placement {
+  claim has_entries(plan, path, result)
+
+  Placement {
+    chain: entry_at(plan.chain, path),
+    regions: plan.regions.map(layers => region_placement_at(layers, path)),
+  }
+}
+
+proof fn region_count_is_cost(layers: RegionLayers, path: Str, placed: RegionPlacement) {
+  require region_has_entries(layers, path, placed)
+  claim rules.region_entry_count(layers, path) == placed.cost()
+}
+
+proof fn count_is_cost(plan: Plan, path: Str, placed: Placement) {
+  require has_entries(plan, path, placed)
+  claim rules.entry_count(plan, path) == placed.cost()
+
+  prove every at, layers in plan.regions {
+    rules.region_entry_count(layers, path) == placed.regions[at].cost()
+  } by {
+    region_count_is_cost(layers, path, placed.regions[at])
+  }
+}
+
+// A plan with fewer entries would give a placement with fewer.
+proof fn fewest_if_placed(
+  plan: Plan,
+  chain: Chain,
+  path: Str,
+  holdings: [List<Holding>],
+  placed: Placement,
+) {
+  require are_holdings(holdings, chain, path), has_entries(plan, path, placed)
+  require every other: Placement {
+    if other.serves(holdings) { placed.cost() <= other.cost() }
+  }
+
+  claim rules.has_fewest_entries(plan, chain, path)
+
+  count_is_cost(plan, path, placed)
+  prove every other: Plan {
+    if rules.is_allowed(other, chain, path) { placed.cost() <= rules.entry_count(other, path) }
+  } by {
+    rival = placement_at(other, path)
+    allowed_if_placed(other, chain, path, holdings, rival)
+    count_is_cost(other, path, rival)
+  }
+}
+
 proof fn stays_settled(after: Plan, before: Plan, chain: Chain, changed: Str, path: Str) {
   require plan_changes_only(after, before, changed),
     path != changed,
     is_settled(before, chain, path)
   claim is_settled(after, chain, path)
+
+  placed = placement_at(before, path)
+  count_is_cost(before, path, placed)
+  count_is_cost(after, path, placed)
 }
 
 proof fn blank_is_settled(plan: Plan, chain: Chain, path: Str) {
   require rules.fits(plan, chain), is_blank(plan, path), are_holders([], chain, path)
   claim is_settled(plan, chain, path)
+
+  prove every layers in plan.regions { rules.region_entry_count(layers, path) == 0 }
+  prove rules.entry_count(plan, path) == 0
+  prove every other: Plan { rules.entry_count(other, path) >= 0 }
 }
 
 proof fn marked_files_are_home(plan: Plan, chain: Chain, path: Str) {
