@@ -44,10 +44,25 @@ fn read_chain(options: Options, sites_folder: io.Folder) -> Chain {
 }
 
 fn run(options: Options) {
-  // A preview builds nothing, and nothing is built that wasn't previewed.
+  // A preview builds nothing.
   claim if options.out is none { builder.build never called }
-  claim before builder.build(built, _, _, _) { preview.render(plan: built) returned _ }
-  claim before builder.build(_, _, _, _) { io.write_stdout returned _ }
+
+  // The plan that's built is the planner's, for the chain that was read, and its preview has been
+  // printed.
+  claim before builder.build(built, used, _, _) {
+    (any read_chain(_, _) returned found { identical(found, used) })
+      and (any planner.make_plan(planned) returned made {
+        identical(planned, used) and identical(made, built)
+      })
+      and any preview.render(shown, described) returned text {
+        identical(shown, built)
+          and identical(described, used)
+          and any io.write_stdout(printed) returned _ { printed == text.bytes }
+      }
+  }
+
+  // A run that succeeds with --out has built the tree.
+  claim if succeeds and options.out is not none { builder.build returned _ }
   claim never uses files except [files.read, builder.build]
 
   sites_folder = io.Folder.open_to_read(options.sites.path())

@@ -91,6 +91,7 @@ fn holdings_for(chain: Chain, holders: [Holder]) -> List<List<Holding>> {
 // A shared copy is never made from a marked file. It combines the permissions of the files it
 // stands for, so that one hotel's private copy can't lock the others' servers out.
 fn shared_copy(version: Version, below: [Holder]) -> Copy {
+  proved require can_share(:file(version), below)
   claim result.version == version and is_from_unmarked(result, below)
 
   alike = below.filter(holder => holder.holding() == :unmarked(version))
@@ -102,7 +103,7 @@ fn shared_copy(version: Version, below: [Holder]) -> Copy {
 
 // `below` are the holders that the layer serves.
 fn add_shared(edit layer: Layer, path: Str, entry: Entry, below: [Holder]) {
-  proved require not layer.items.has(path)
+  proved require not layer.items.has(path) and can_share(entry, below)
   claim entry_at(layer, path) == entry
   claim if layer.items.get(path) is some(:file(made)) { is_from_unmarked(made, below) }
   claim changes_only(layer, old layer, path)
@@ -115,7 +116,7 @@ fn add_shared(edit layer: Layer, path: Str, entry: Entry, below: [Holder]) {
 }
 
 fn add_own(edit layer: Layer, path: Str, entry: Entry, hotel: Hotel) {
-  proved require not layer.items.has(path)
+  proved require not layer.items.has(path) and (entry is not :file(_) or hotel.files.has(path))
   claim entry_at(layer, path) == entry
   claim is_from_hotel(layer, hotel, path)
   claim changes_only(layer, old layer, path)
@@ -138,6 +139,11 @@ fn add_region(
 ) {
   proved require is_region_blank(layers, path)
   proved require layers.properties.size == entries.properties.size == region.hotels.size
+  proved require can_share(entries.shared, below)
+  proved require every at, hotel in region.hotels {
+    entries.properties[at] is not :file(_) or hotel.files.has(path)
+  }
+
   claim region_has_entries(layers, path, entries)
   claim region_changes_only(layers, old layers, path)
   claim if layers.shared.items.get(path) is some(:file(made)) { is_from_unmarked(made, below) }
@@ -188,6 +194,7 @@ fn add_path(edit plan: Plan, chain: Chain, path: Str, holders: [Holder]) {
 
 // These claims hold without the audit. By the last one, the audit never refuses the plan.
 fn gather(chain: Chain) -> Plan {
+  claim never panics
   claim rules.has_right_folders(result, chain)
   claim every path: Text { rules.is_allowed(result, chain, path) }
   claim every path: Text { rules.has_true_sources(result, chain, path) }

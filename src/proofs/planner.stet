@@ -51,6 +51,11 @@ spec fn are_holdings(holdings: [List<Holding>], chain: Chain, path: Str) -> Bool
   }
 }
 
+spec fn can_share(entry: Entry, holders: [Holder]) -> Bool {
+  :file(version) = entry else return true
+  any holder in holders { holder.file.version == version and not holder.file.is_marked }
+}
+
 spec fn is_from_unmarked(made: Copy, holders: [Holder]) -> Bool {
   any holder in holders {
     holder.name == made.source and holder.file.version == made.version and not holder.file.is_marked
