@@ -25,7 +25,8 @@
 - A copy or a marker goes in a shared layer only if that makes the count smaller. So a file that
   just one region has stays in that region, and with one region the chain's layer is empty.
 - Of equally good entries, a marker comes before a copy, and then the version of the hotel that's
-  first by region and name. The order of the rows in the lists doesn't matter.
+  first by region and name. For the chain's layer, only hotels with one of their region's commonest
+  versions count in that. The order of the rows in the lists doesn't matter.
 - Every hotel has a region. A name has to be usable as one folder's name, and case matters.
 - Both lists need their header. Cells are trimmed, and blank rows and other columns are ignored.
 - A hotel that's listed twice, or has no folder, is refused. So is a folder among the sites that

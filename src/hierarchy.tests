@@ -29,3 +29,25 @@ test "a spreadsheet's byte-order mark and blank rows are ignored" {
   expect parse("\u{feff}property, region\n\noslo,north\n,\n")
     == [Region { name: "north", properties: ["oslo"] }]
 }
+
+type Property = bari | bergen | oslo | rome | tromso
+type Area = east | north | south
+
+// The planner's proofs start from a chain in which no hotel is missing or repeated.
+test "each hotel ends up once, in its own region" (rows: List<(Property, Area)>) {
+  text =
+    "property,region\n{rows.map(((property, area)) => "{property.name},{area.name}\n").join("")}"
+  if rows.is_empty() or Set.of(rows.map(row => row.0)).size < rows.size {
+    expect parse(text) fails Problem { .. }
+    return
+  }
+
+  expected = Area.all.map(area => Region {
+    name: area.name,
+    properties: Property.all
+      .filter(property => rows.has((property, area)))
+      .map(property => "{property.name}"),
+  })
+
+  expect parse(text) == expected.filter(region => not region.properties.is_empty())
+}

@@ -175,6 +175,36 @@ test "the tree can't replace anything, or go among the sites" with scenarios {
   })
 }
 
+test "every layer gets a folder, even if it's empty" with scenarios {
+  with_example(() => {
+    expect run_command("{command} --out new").exit_code == 0
+    expect io.list_names("new") == ["chain", "properties", "regions"]
+    expect io.list_names("new/regions") == ["north", "south"]
+    expect io.list_names("new/properties") == ["bari", "bergen", "oslo", "rome", "tromso"]
+    expect io.list_names("new/properties/bari").is_empty()
+  })
+}
+
+test "a build that can't be done changes nothing" with scenarios {
+  with_example(() => {
+    file_details.make_symlink("elsewhere", "dangling")
+    before = files_below("")
+    names = io.list_names(".")
+    expect run_command("{command} --out {each("missing/new", "dangling")}").exit_code == 1
+    expect files_below("") == before
+    expect io.list_names(".") == names
+  })
+}
+
+test "a site that holds a killed build's draft can't be built" with scenarios {
+  with_example(() => {
+    write_file("sites/oslo/.partial-tree-of-old/page.html", "Draft")
+    names = io.list_names(".")
+    expect run_command("{command} --out new").exit_code == 1
+    expect io.list_names(".") == names
+  })
+}
+
 test "whatever fails, the tree appears whole or not at all" with scenarios {
   set_time_limit(120s)
   with_example(() => check_all_or_nothing("{command} --out new"))

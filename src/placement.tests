@@ -29,6 +29,12 @@ test "the chain gets the version of most regions, and not of most hotels" {
   expect placement.chain == :file(1) and placement.regions[0].shared == :file(0)
 }
 
+test "of equally good versions, the chain takes the one that the first region favors" {
+  c: Holding = :unmarked(2)
+  expect place([[b], [a], [a], [b]]).chain == :file(1)
+  expect place([[b, c, c], [a], [a], [b], [b]]).chain == :file(0)
+}
+
 test "marked files stay where they are, even if they're all alike" {
   expect place([[:marked(0), :marked(0)], [:marked(0)]]) == Placement {
     chain: :nothing,
