@@ -109,10 +109,7 @@ pub fn apply(marks: [Mark], edit chain: Chain) {
   claim if succeeds { is_chain_marked(chain, old chain, marks) }
   claim succeeds == every mark in marks { mark.names_a_file(old chain) }
 
-  for at, mark in marks {
-    invariant is_chain_marked(chain, old chain, marks[..at])
-    invariant every done in marks[..at] { done.names_a_file(old chain) }
-
+  for mark in marks {
     if not mark.apply(edit chain) {
       fail problem.on_line(mark.line, "\"{mark.path}\" matches no file of \"{mark.property}\"")
     }

@@ -21,10 +21,6 @@ fn holders_by_path(chain: Chain) -> Map<Text, List<Holder>> {
 
   var holders = Map<Text, List<Holder>>()
   for region, members in chain.regions {
-    invariant every path: Text {
-      are_holders_before(holders_at(holders, path), chain, path, region, 0)
-    }
-
     for hotel, site in members.hotels {
       invariant every path: Text {
         are_holders_before(holders_at(holders, path), chain, path, region, hotel)

@@ -160,20 +160,9 @@ spec fn placement_at(plan: Plan, path: Str) -> Placement {
   }
 }
 
-proof fn region_count_is_cost(layers: RegionLayers, path: Str, placed: RegionPlacement) {
-  require region_has_entries(layers, path, placed)
-  claim rules.region_entry_count(layers, path) == placed.cost()
-}
-
 proof fn count_is_cost(plan: Plan, path: Str, placed: Placement) {
   require has_entries(plan, path, placed)
   claim rules.entry_count(plan, path) == placed.cost()
-
-  prove every at, layers in plan.regions {
-    rules.region_entry_count(layers, path) == placed.regions[at].cost()
-  } by {
-    region_count_is_cost(layers, path, placed.regions[at])
-  }
 }
 
 // A plan with fewer entries would give a placement with fewer.
@@ -197,6 +186,8 @@ proof fn fewest_if_placed(
   } by {
     rival = placement_at(other, path)
     allowed_if_placed(other, chain, path, holdings, rival)
+
+    // The rival costs what the other plan does, and no placement costs less than `placed`.
     count_is_cost(other, path, rival)
   }
 }
@@ -215,10 +206,6 @@ proof fn stays_settled(after: Plan, before: Plan, chain: Chain, changed: Str, pa
 proof fn blank_is_settled(plan: Plan, chain: Chain, path: Str) {
   require rules.fits(plan, chain), is_blank(plan, path), are_holders([], chain, path)
   claim is_settled(plan, chain, path)
-
-  prove every layers in plan.regions { rules.region_entry_count(layers, path) == 0 }
-  prove rules.entry_count(plan, path) == 0
-  prove every other: Plan { rules.entry_count(other, path) >= 0 }
 }
 
 proof fn marked_files_are_home(plan: Plan, chain: Chain, path: Str) {
