@@ -54,26 +54,46 @@ For a request for PATH, the server tries the layers `properties/PROPERTY`, `regi
 a folder at either name means nothing.
 
 ## How sure it is
-**Proved,** for any hierarchy. These are about placing one path, given which hotel has which version
-of it and which of those files are marked:
+**Proved of the whole plan,** for any hierarchy and every path. These start from what was read: which
+hotel has which version of each file, and which files are marked. They end at the plan, before it's
+printed or written. src/rules.stet has their exact words.
 - Every hotel gets the version that it had, or nothing if it had none.
-- A marked file has a copy in its own property's layer, and a shared layer never gets a version
-  that, among its hotels, only marked files have.
-- No other arrangement that serves the same, and keeps marked files in their own layers, has fewer
-  copies and markers.
+- A marked file has a copy in its own property's layer, and no shared copy is made from it.
+- Each copy is made from a hotel below its layer that has that version, and for a shared copy that
+  hotel's file isn't marked. So bytes that only marked files have at a path are never shared there.
+- No other plan that serves the same, and keeps marked files in their own layers, has fewer copies
+  and markers for any path.
+- Each layer has the folder name that the server looks for, and a property's own copy has the
+  permissions that were worked out for its file.
+- Working out the plan doesn't panic, unless memory runs out. The audit below accepts exactly the
+  plans that keep the first two rules, and so accepts this one if no two hotels have the same name.
 
-It's also proved that no file is written without `--out`, and that a plan is only built after its
-preview was made and something was printed. What's printed is only tested.
+**Proved of the marks,** once their list has been read: a mark covers the file that it names, or every
+file at any depth in the folder that it names, in its hotel or with `*` in all of them. No other file
+gets marked, nothing else changes, and the marks are refused exactly when one of them covers no file.
+
+**Proved of permissions,** one step at a time: a folder that the group or the others can't enter takes
+away all their permissions and no one else's, and two files' permissions combine as NOTES.md says.
+Applying those steps to the right folders and files is only tested.
+
+**Proved of a run:** no file is written without `--out`. The builder is only ever given the planner's
+plan for the chain that was read, and only after that plan's preview has been printed. A run with
+`--out` only succeeds if the builder did. What the preview says and the builder writes is only tested.
 
 **Checked on every run:**
-- Before the preview, every hotel's paths are looked up in the whole plan and compared with its
-  site, and no marked file may have left its layer or be the source of a shared copy.
+- Before the preview, an audit looks up every hotel's paths in the whole plan and compares them with
+  its site, and no marked file may have left its layer or be the source of a shared copy.
 - Each file that's copied has to hold the bytes that it had when it was compared.
 - The runtime lets it write nowhere but the `--out` folder, and its draft beside it.
 
-**Only tested:** reading the sites and the two lists, finding the files that a mark covers, that the
-whole plan keeps each path's fewest entries, the preview, and writing the tree. That includes
-permissions, names that are a file in one hotel and a folder in another, and that the tree appears
-whole or not at all after a kill, a power cut or a disk failure.
+**Only tested:**
+- Reading the sites and the two lists, including that no hotel is left out or listed twice, and that
+  the marks that were read are applied before planning.
+- The preview and writing the tree. Drawn chains are built on a simulated disk, and then each hotel's
+  site, the whole preview and each copy's permissions are compared with the files that were written.
+  Scripts also check sites and permissions on a real disk.
+- That no layer needs one name as both a file and a folder. If one did, the build would be refused.
+- That the tree appears whole or not at all after a kill, a power cut or a disk failure.
+- The other rules in NOTES.md, such as how ties are broken.
 
 **Assumed:** files with the same size and SHA-256 have the same bytes.
