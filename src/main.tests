@@ -112,6 +112,15 @@ test "a wrong command line exits with 2" with scenarios {
   with_example(() => { expect run_command("sites").exit_code == 2 })
 }
 
+test "an option that's given twice is refused, so that no list is dropped" with scenarios {
+  with_example(() => {
+    write_file("more.csv", "property,path\noslo,index.html\n")
+    (option, value) = each(("--marks", "more.csv"), ("--hotels", "hotels.csv"), ("--out", "other"))
+    expect run_command("{command} --marks marks.csv --out new {option} {value}")
+      == CommandResult { exit_code: 2, stderr: "hoist: {option} was given twice (see --help)\n" }
+  })
+}
+
 // Returns every file on the machine whose path starts with `prefix`, as "path=contents".
 fn files_below(prefix: Str) -> List<Text> {
   var found = List<Text>()
