@@ -28,6 +28,7 @@
   first by region and name. For the chain's layer, only hotels with one of their region's commonest
   versions count in that. The order of the rows in the lists doesn't matter.
 - Every hotel has a region. A name has to be usable as one folder's name, and case matters.
+- An option that's given twice is refused, so all the marks go in one list.
 - Both lists need their header. Cells are trimmed, and blank rows and other columns are ignored.
 - A hotel that's listed twice, or has no folder, is refused. So is a folder among the sites that
   isn't listed, unless its name starts with a dot. Loose files there are ignored.

@@ -77,7 +77,7 @@ fn run(options: Options) {
 }
 
 fn main() -> u8 {
-  options = cli.read<Options>("hoist") catch e { return cli.report(e) }
+  options = cli.read<Options>("hoist", reject_repeats: true) catch e { return cli.report(e) }
   run(options) catch e {
     message = match e {
       Problem(problem) => problem.message
