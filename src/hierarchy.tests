@@ -30,6 +30,11 @@ test "a spreadsheet's byte-order mark and blank rows are ignored" {
     == [Region { name: "north", properties: ["oslo"] }]
 }
 
+test "a line of spaces, or two other columns with one name, are ignored too" {
+  text = each("property,region\noslo,north\n  \n", "property,region,note,note\noslo,north,,\n")
+  expect parse(text) == [Region { name: "north", properties: ["oslo"] }]
+}
+
 type Property = bari | bergen | oslo | rome | tromso
 type Area = east | north | south
 

@@ -69,6 +69,12 @@ test "a list without its header is refused, and not taken for an empty one" {
   }
 }
 
+test "a list with two path columns is refused, and not read in part" {
+  expect parse("property,path, path\noslo,wifi.txt,key.pem\n") fails Problem {
+    message: "line 1: two columns are named path",
+  }
+}
+
 // The rest compares a list of marks, from its text on, with the files that each row should cover.
 
 table Target | written: Str         | covered: List<SamplePath> {
