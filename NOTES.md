@@ -29,7 +29,9 @@
   versions count in that. The order of the rows in the lists doesn't matter.
 - Every hotel has a region. A name has to be usable as one folder's name, and case matters.
 - An option that's given twice is refused, so all the marks go in one list.
-- Both lists need their header. Cells are trimmed, and blank rows and other columns are ignored.
+- Both lists need their header. Cells are trimmed, and blank rows and other columns are ignored. A
+  list is refused if two columns have one of the names that it needs, or if a row has more or fewer
+  cells than the header.
 - A hotel that's listed twice, or has no folder, is refused. So is a folder among the sites that
   isn't listed, unless its name starts with a dot. Loose files there are ignored.
 - A mark that matches no file is refused, since it may be a typing mistake.

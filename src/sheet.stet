@@ -2,18 +2,37 @@
 import csv
 import ./problem
 
+// Moves to the next row that isn't blank, and returns false if there's none.
+fn next_filled(edit rows: csv.Reader) -> Bool {
+  while rows.next() {
+    if not rows.row.all(cell => cell.is_blank()) { return true }
+  }
+
+  false
+}
+
 // Calls `visit` with each row's trimmed cells in the two named columns, and its line number. Blank
 // rows and other columns are ignored.
 pub fn each_row<E>(text: Str, first: Str, second: Str, visit: fn(Str, Str, Int) fails E) {
-  var rows = csv.named_reader(text, ',')
+  // `named_reader` won't do, since it judges names before they're trimmed, and blank rows too.
+  var rows = csv.reader(text, ',')
+  names = if next_filled(edit rows) { rows.row.map(name => "{name.trim()}") } else { List<Text>() }
 
-  // This can't wait for the first row, since a list that lacks its header may seem to have none.
-  missing_header = problem.on_line(1, "expected a header with the columns {first} and {second}")
-  first_column = rows.names.find_where(name => name.trim() == first) else fail missing_header
-  second_column = rows.names.find_where(name => name.trim() == second) else fail missing_header
+  missing_header =
+    problem.on_line(rows.line, "expected a header with the columns {first} and {second}")
+  first_column = names.find(first) else fail missing_header
+  second_column = names.find(second) else fail missing_header
+  for wanted in [first, second] {
+    if names.count(name => name == wanted) > 1 {
+      fail problem.on_line(rows.line, "two columns are named {wanted}")
+    }
+  }
 
-  while rows.next() {
-    if rows.row.all(cell => cell.is_blank()) { continue }
+  while next_filled(edit rows) {
+    if rows.row.size != names.size {
+      fail csv.ParseError { line: rows.line, kind: :wrong_cell_count }
+    }
+
     visit(rows.row[first_column].trim(), rows.row[second_column].trim(), rows.line)
   }
 }
