@@ -32,6 +32,18 @@ test "a shared copy isn't made from a marked file that has the same bytes" {
     == ["regions/r0 page.html from r0h1", "properties/r0h0 page.html from r0h0"]
 }
 
+test "a hotel that keeps its own copy can't make the chain's private copy public" {
+  var chain = samples.pages([[:first], [:first], [:first], [:first, :absent, :absent, :absent]])
+  for at in 0..3 { chain.regions[at].hotels[0].files["page.html"].mode = 0o600 }
+  plan = make_plan(chain)
+  expect listing(plan) == [
+    "chain page.html from r0h0",
+    "regions/r3 page.html hidden",
+    "properties/r3h0 page.html from r3h0",
+  ]
+  expect plan.chain.items["page.html"] == :file(Copy { version: 0, source: "r0h0", mode: 0o600 })
+}
+
 // The rest searches for the fewest entries from the spec's words. An entry is "" for nothing.
 const choices: List<Text> = ["", "hide", "0", "1", "2"]
 
