@@ -5,7 +5,6 @@ import server/scenarios {
   CommandResult, check_all_or_nothing, check_concurrent, main_host, read_file, run_command,
   write_file,
 }
-import ./chain { Hotel }
 import ./described { Tree }
 import ./samples { SampleChain, SamplePath }
 
@@ -342,31 +341,38 @@ fn built_mode(folder: Str, path: Str) -> Int? {
     .map(found => found.mode & 0o7777)
 }
 
-// Checks the mode of each copy in one layer, which serves the hotels `below`.
-fn check_modes(tree: Tree, usable: Map<Text, Int>, folder: Str, below: [Hotel]) {
-  is_own = folder.starts_with("properties/")
-  for path in SamplePath.all.map(at => at.path) {
-    text = tree.get("{folder}/files/{path}") else continue
-    alike = below.filter(
-      hotel => hotel.files.get(path) is some(file)
-        and samples.texts[file.version] == text
-        and (is_own or not file.is_marked)
-    )
-    modes = alike.map(hotel => usable["{hotel.name}/{path}"])
-    var expected = 0
-    for bit in [0o400, 0o200, 0o100, 0o040, 0o010, 0o004, 0o001] {
-      if modes.any(mode => mode & bit != 0) { expected += bit }
+// Returns the modes of the files that each copy is served in place of, by its layer and path.
+fn modes_by_copy(tree: Tree, chain: Chain, usable: Map<Text, Int>) -> Map<(Text, Text), List<Int>> {
+  var modes = Map<(Text, Text), List<Int>>()
+  for region in chain.regions {
+    for hotel in region.hotels {
+      layers: List<Text> = ["properties/{hotel.name}", "regions/{region.name}", "chain"]
+      for path, _ in hotel.files {
+        layer = layers.first_where(folder => tree.has("{folder}/files/{path}"))
+          else panic("{hotel.name} has lost {path}")
+        modes.get_or_insert((layer, path), []).push(usable["{hotel.name}/{path}"])
+      }
     }
-
-    for bit in [0o020, 0o002] {
-      if modes.all(mode => mode & bit != 0) { expected += bit }
-    }
-
-    expect built_mode(folder, path) == expected
   }
+
+  modes
 }
 
-test "each copy gets the permissions that NOTES.md gives it" (seed: u64) with scenarios {
+fn expected_mode(modes: [Int]) -> Int {
+  var expected = 0
+  for bit in [0o400, 0o200, 0o100, 0o040, 0o010, 0o004, 0o001] {
+    if modes.any(mode => mode & bit != 0) { expected += bit }
+  }
+
+  for bit in [0o020, 0o002] {
+    if modes.all(mode => mode & bit != 0) { expected += bit }
+  }
+
+  expected
+}
+
+test "each copy gets its permissions from just the files that it replaces" (seed: u64)
+    with scenarios {
   set_time_limit(120s)
   chain = samples.busy_chain(seed)
   scenarios.run(main, autostart: false, () => {
@@ -374,12 +380,8 @@ test "each copy gets the permissions that NOTES.md gives it" (seed: u64) with sc
     usable = draw_modes(seed)
     expect run_command("{command} --marks marks.csv --out new").exit_code == 0
     tree = built_tree()
-    check_modes(tree, usable, "chain", chain.regions.flat_map(region => copy region.hotels))
-    for region in chain.regions {
-      check_modes(tree, usable, "regions/{region.name}", region.hotels)
-      for hotel in region.hotels {
-        check_modes(tree, usable, "properties/{hotel.name}", [hotel])
-      }
-    }
+    replaced = modes_by_copy(tree, chain, usable)
+    expect replaced.size == tree.count((name, _) => name.contains("/files/"))
+    for (layer, path), modes in replaced { expect built_mode(layer, path) == expected_mode(modes) }
   })
 }

@@ -71,6 +71,37 @@ test "the whole plan has the fewest entries for each path" (sample: SampleChain,
   check_fewest(samples.busy_chain(seed))
 }
 
+// Names each copy whose mode isn't the usual one, by its layer and path.
+fn odd_copies(plan: Plan) -> List<Text> {
+  var found = List<Text>()
+  plan.each_layer(layer => {
+    for path, item in layer.items {
+      if item is :file(file) and file.mode != 0o644 { found.push("{layer.folder} {path}") }
+    }
+  })
+
+  found.sorted()
+}
+
+test "a hotel's permissions only ever reach the copies that it's served" (seed: u64) {
+  set_time_limit(120s)
+  usual = samples.busy_chain(seed)
+  for at, region in usual.regions {
+    for position, hotel in region.hotels {
+      var chain = copy usual
+      for _, edit file in chain.regions[at].hotels[position].files { file.mode = 0o755 }
+      plan = make_plan(chain)
+      layers = [plan.regions[at].properties[position], plan.regions[at].shared, plan.chain]
+      served = hotel.files.map((path, _) => {
+        layer = layers.first_where(it => it.items.has(path)) else panic("{path} is lost")
+        "{layer.folder} {path}"
+      })
+
+      expect odd_copies(plan) == served.sorted()
+    }
+  }
+}
+
 fn uses_all_levels(plan: Plan, path: Str) -> Bool {
   plan.chain.items.has(path)
     and plan.regions.any(
