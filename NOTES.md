@@ -42,10 +42,10 @@
 - A property's own copy has its file's permissions, whatever the umask is. But the group or the
   others get none if they couldn't enter every folder on the way to the file, from SITES down. So a
   644 file in a 700 folder becomes 600. Folders above SITES aren't looked at.
-- A shared copy combines those permissions of all the unmarked files with its path and bytes below
-  it. It can be read or run by whoever could do so with any of them, so a private file stays private
-  unless it's shared with one that wasn't. The group or the others can write it only if they could
-  write all of them.
+- A shared copy combines those permissions of the files that it's served in place of, and is made
+  from the first of them. It gets each permission to read or run that any of them had, so a private
+  file stays private unless it's shared with one that wasn't. The group or the others can write it
+  only if they could write all of them.
 - The exceptions are the marked files, and each entry that replaces or hides a copy above it. A
   marked file's line says so if the same bytes are shared from unmarked files.
 - `--out` can't exist yet or be inside the sites, and the folder above it has to exist. Every layer

@@ -31,11 +31,12 @@ fn sorted_paths() -> List<Text> { SamplePath.all.map(at => "{at.path}").sorted()
 fn bytes(count: Int) -> Text { count.with_noun("byte", "bytes") }
 fn Level.is_shared(self) -> Bool { not @folder.starts_with("properties/") }
 
-fn source_of(level: Level, path: Str, text: Str) -> Text {
+fn source_of(tree: Tree, level: Level, path: Str, text: Str) -> Text {
   source = level.hotels.first_where(
     hotel => hotel.files.get(path) is some(file)
       and samples.texts[file.version] == text
       and not (file.is_marked and level.is_shared())
+      and not (level.is_shared() and has_entry(tree, "properties/{hotel.name}", path))
   )
   source?.name else panic("no hotel may supply {level.folder}'s copy of {path}")
 }
@@ -46,7 +47,9 @@ fn tree_section(tree: Tree, chain: Chain) -> Text {
     var lines = ""
     for path in sorted_paths() {
       if tree.get("{level.folder}/files/{path}") is some(text) {
-        lines.add("    files/{path}  ({bytes(text.size)}, from {source_of(level, path, text)})\n")
+        lines.add(
+          "    files/{path}  ({bytes(text.size)}, from {source_of(tree, level, path, text)})\n"
+        )
       }
 
       if tree.get("{level.folder}/hidden/{path}") == "" { lines.add("    hidden/{path}\n") }

@@ -77,6 +77,7 @@ fn place_region(hotels: [Holding], inherited: Answer) -> RegionPlacement {
   claim result.serves(hotels, entry_for(inherited, :not_found))
   claim result.cost() <= least_cost(hotels, inherited)
   claim if result.shared is :file(version) { hotels.has(:unmarked(version)) }
+  claim if votes.is_favorite(voters(hotels), inherited) { result.shared is :nothing }
 
   answer = votes.elect(hotel_votes(hotels), inherited)
   properties = hotels.map(holding => property_entry(holding, answer))
@@ -94,9 +95,11 @@ pub fn place(regions: [List<Holding>]) -> Placement {
     if other.serves(regions) { result.cost() <= other.cost() }
   }
 
-  // No shared layer gets bytes that, among its hotels, only marked files hold.
+  // No shared layer gets bytes that, among the hotels that it serves, only marked files hold.
   claim if result.chain is :file(version) {
-    any hotels in regions { hotels.has(:unmarked(version)) }
+    any at, hotels in regions {
+      result.regions[at].shared is :nothing and hotels.has(:unmarked(version))
+    }
   }
 
   claim every at, hotels in regions {

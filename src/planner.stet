@@ -160,7 +160,10 @@ fn add_path(edit plan: Plan, chain: Chain, path: Str, holders: [Holder]) {
 
   holdings = holdings_for(chain, holders)
   placed = placement.place(holdings)
-  add_shared(edit plan.chain, path, placed.chain, holders)
+
+  // A region's own entry cuts its hotels off from the chain's.
+  served = holders.filter(holder => placed.regions[holder.region].shared is :nothing)
+  add_shared(edit plan.chain, path, placed.chain, served)
   spec before = plan
   for region, entries in placed.regions {
     invariant plan.regions.size == before.regions.size

@@ -119,7 +119,9 @@ proof fn count_region_votes(regions: [List<Holding>], favorites: [List<Answer>],
 
 proof fn supporter_has_it(regions: [List<Holding>], answer: Answer) {
   claim if supporters(regions, answer) > 0 and answer is :found(version) {
-    any hotels in regions { hotels.has(:unmarked(version)) }
+    any hotels in regions {
+      votes.is_favorite(voters(hotels), answer) and hotels.has(:unmarked(version))
+    }
   }
 
   if regions.first_where(hotels => votes.is_favorite(voters(hotels), answer)) is some(hotels) {
