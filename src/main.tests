@@ -2,8 +2,8 @@
 import file_details
 import random
 import server/scenarios {
-  CommandResult, check_all_or_nothing, check_concurrent, main_host, read_file, run_command,
-  write_file,
+  CommandResult, becomes_true, check_all_or_nothing, check_concurrent, main_host, read_file,
+  run_command, set_disk_fault, start_command, write_file,
 }
 import ./described { Tree }
 import ./samples { SampleChain, SamplePath }
@@ -210,6 +210,28 @@ test "a site that holds a killed build's draft can't be built" with scenarios {
     names = io.list_names(".")
     expect run_command("{command} --out new").exit_code == 1
     expect io.list_names(".") == names
+  })
+}
+
+test "a build has succeeded even if nobody reads its last line, as after `| head`" with scenarios {
+  with_example(() => {
+    set_disk_fault(:slow(1s))
+    build = start_command("{command} --marks marks.csv --out new")
+    expect becomes_true(1s, () => build.stdout() == example_preview)
+    build.close_output()
+    expect build.wait_for_exit(10m) == 0
+    expect build.stderr()
+      == "hoist: built new, but couldn't print that: standard output: it's closed\n"
+    expect read_file("new/chain/files/index.html") == "Welcome"
+  })
+}
+
+test "a preview that can't be printed isn't built" with scenarios {
+  with_example(() => {
+    build = start_command("{command} --out new")
+    build.close_output()
+    expect build.wait_for_exit(10m) == 1
+    expect files_below("new/").is_empty()
   })
 }
 
