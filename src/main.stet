@@ -77,6 +77,9 @@ fn run(options: Options) {
 }
 
 fn main() -> u8 {
+  // Once the tree is built, nothing makes the run look like a failure.
+  claim if builder.build returned _ { result == 0 }
+
   options = cli.read<Options>("hoist", reject_repeats: true) catch e { return cli.report(e) }
   run(options) catch e {
     message = match e {
