@@ -52,5 +52,7 @@
   gets a folder, even if it's empty.
 - A build plans afresh, and prints its own preview. It uses each file as it was when it was first
   read, and stops with nothing built if one that it has to copy has changed since.
+- Nothing is built if the preview can't be printed. If only the last line, `Built`, can't be, the
+  run warns and still exits with 0.
 - A killed build leaves a `.partial-tree-of-NAME` folder beside `--out`, which the next build removes.
   A site that holds such a folder can't be built.

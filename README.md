@@ -78,7 +78,7 @@ Applying those steps to the right folders and files is only tested.
 
 **Proved of a run:** no file is written without `--out`. The builder is only ever given the planner's
 plan for the chain that was read, and only after that plan's preview has been printed. A run with
-`--out` only succeeds if the builder did. What the preview says and the builder writes is only tested.
+`--out` succeeds exactly when the builder did. What the preview says and the builder writes is only tested.
 
 **Checked on every run:**
 - Before the preview, an audit looks up every hotel's paths in the whole plan and compares them with

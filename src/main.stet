@@ -72,7 +72,10 @@ fn run(options: Options) {
   io.write_stdout(preview.render(plan, chain))
   if options.out is some(out) {
     builder.build(plan, chain, sites_folder, out.path())
-    io.write_stdout("Built {out.path()}\n")
+    io.write_stdout("Built {out.path()}\n") catch e {
+      message = "built {out.path()}, but couldn't print that: {e.unquoted()}"
+      Log.line("hoist: {system.unquoted_line(message)}")
+    }
   }
 }
 
