@@ -102,6 +102,30 @@ test "a hotel's permissions only ever reach the copies that it's served" (seed: 
   }
 }
 
+// Plans 60,000 hotels with one photo each, of which `sharing` in a row have the same name.
+fn check_photos(region_size: Size, sharing: Size) {
+  hotels = List.filled_by(60_000, at => Hotel {
+    name: "h{at}",
+    files: Map.of_pairs([("photo-{at / sharing}.jpg", SiteFile { version: 0 })]),
+  })
+
+  regions = List.filled_by(hotels.size / region_size, at => Region {
+    name: "r{at}",
+    hotels: copy hotels[at * region_size..(at + 1) * region_size],
+  })
+
+  plan = make_plan(Chain { regions, contents: [] })
+  expect plan.chain.items.is_empty()
+  expect plan.regions.all(
+    layers => layers.shared.items.is_empty() and layers.properties.all(own => own.items.size == 1)
+  )
+}
+
+test "hotels' own photos are planned in seconds, not minutes" {
+  set_time_limit(30s)
+  check_photos(region_size: 300, sharing: 1)
+}
+
 fn uses_all_levels(plan: Plan, path: Str) -> Bool {
   plan.chain.items.has(path)
     and plan.regions.any(
