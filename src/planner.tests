@@ -121,9 +121,10 @@ fn check_photos(region_size: Size, sharing: Size) {
   )
 }
 
-test "hotels' own photos are planned in seconds, not minutes" {
-  set_time_limit(30s)
-  check_photos(region_size: 300, sharing: 1)
+test "files that few hotels have are planned in seconds, however the regions are drawn" {
+  set_time_limit(120s)
+  (region_size, sharing) = each((1, 1), (4, 2), (300, 1), (60_000, 1), (60_000, 3))
+  check_photos(region_size, sharing)
 }
 
 fn uses_all_levels(plan: Plan, path: Str) -> Bool {
