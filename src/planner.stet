@@ -151,7 +151,7 @@ fn add_region(
   }
 }
 
-fn add_path(edit plan: Plan, chain: Chain, path: Str, holders: [Holder]) {
+fn add_common_path(edit plan: Plan, chain: Chain, path: Str, holders: [Holder]) {
   proved require rules.fits(plan, chain)
     and is_blank(plan, path)
     and are_holders(holders, chain, path)
@@ -189,6 +189,60 @@ fn add_path(edit plan: Plan, chain: Chain, path: Str, holders: [Holder]) {
 
   proof allowed_if_placed(plan, chain, path, holdings, placed)
   proof fewest_if_placed(plan, chain, path, holdings, placed)
+}
+
+// Returns whether just one hotel has the path, or no more than half of any region's do. Sharing it
+// would then take at least as many markers as it saved copies.
+fn is_rare(chain: Chain, holders: [Holder]) -> Bool {
+  proved require every holder in holders { holder.region < chain.regions.size }
+  claim if result { holders.size == 1 or are_minorities(holders, chain) }
+
+  if holders.size == 1 { return true }
+  var counts = Map<Size, Int>()
+  for done, holder in holders {
+    invariant every region: Size {
+      (counts.get(region) else 0) == count_in(holders[..done], region)
+    }
+
+    invariant every region, _ in counts { region < chain.regions.size }
+
+    counts.increment(holder.region)
+  }
+
+  counts.all((region, count) => count <= chain.regions[region].hotels.size / 2)
+}
+
+// Gives each holder its own copy, as `add_common_path` would, but without visiting the other
+// hotels. A chain may have as many such paths as it has files.
+fn add_rare_path(edit plan: Plan, chain: Chain, path: Str, holders: [Holder]) {
+  proved require rules.fits(plan, chain)
+    and is_blank(plan, path)
+    and are_holders(holders, chain, path)
+  claim has_own_copies(plan, holders, chain, path)
+  claim plan_changes_only(plan, old plan, path)
+
+  for done, holder in holders {
+    invariant has_own_copies(plan, holders[..done], chain, path)
+    invariant plan_changes_only(plan, old plan, path)
+
+    plan.regions[holder.region].properties[holder.hotel].items[path] =
+      :file(Copy { version: holder.file.version, source: holder.name, mode: holder.file.mode })
+  }
+}
+
+fn add_path(edit plan: Plan, chain: Chain, path: Str, holders: [Holder]) {
+  proved require rules.fits(plan, chain)
+    and is_blank(plan, path)
+    and are_holders(holders, chain, path)
+  claim is_settled(plan, chain, path)
+  claim plan_changes_only(plan, old plan, path)
+
+  if is_rare(chain, holders) {
+    add_rare_path(edit plan, chain, path, holders)
+    proof rare_is_settled(plan, chain, path, holders)
+  } else {
+    add_common_path(edit plan, chain, path, holders)
+  }
 }
 
 // These claims hold without the audit. By the last one, the audit never refuses the plan.

@@ -102,6 +102,18 @@ test "a hotel's permissions only ever reach the copies that it's served" (seed: 
   }
 }
 
+// The claims allow any of the smallest plans, so this is what keeps ties from breaking another way.
+test "a rare path is placed just as the votes would place it" (sample: SampleChain, seed: u64) {
+  for chain in [samples.chain_of(sample), samples.busy_chain(seed)] {
+    var voted = empty_plan(chain)
+    for path, holders in holders_by_path(chain) {
+      add_common_path(edit voted, chain, path, holders)
+    }
+
+    expect make_plan(chain) == voted
+  }
+}
+
 // Plans 60,000 hotels with one photo each, of which `sharing` in a row have the same name.
 fn check_photos(region_size: Size, sharing: Size) {
   hotels = List.filled_by(60_000, at => Hotel {

@@ -192,6 +192,120 @@ proof fn fewest_if_placed(
   }
 }
 
+spec fn count_in(holders: [Holder], region: Int) -> Int {
+  holders.count(holder => holder.region == region)
+}
+
+spec fn are_minorities(holders: [Holder], chain: Chain) -> Bool {
+  every at, region in chain.regions { 2 * count_in(holders, at) <= region.hotels.size }
+}
+
+// The path is in no layer but those of the hotels that are `done`, which copy their own files.
+spec fn has_own_copies(plan: Plan, done: [Holder], chain: Chain, path: Str) -> Bool {
+  rules.fits(plan, chain) and not plan.chain.items.has(path) and every at, region in chain.regions {
+    not plan.regions[at].shared.items.has(path) and every position, hotel in region.hotels {
+      own = plan.regions[at].properties[position]
+      own.items.has(path) == lists(done, at, position)
+        and entry_at(own, path) != :marker
+        and rules.copies_own_file(own, hotel, path)
+    }
+  }
+}
+
+spec fn count_having(hotels: [Hotel], path: Str) -> Int {
+  hotels.count(hotel => hotel.files.has(path))
+}
+
+proof fn listed_at_most(holders: [Holder], region: Int, size: Size) {
+  claim range_list(0, size).count(at => lists(holders, region, at)) <= count_in(holders, region)
+
+  if holders.last() is some(last) {
+    rest = holders[..holders.size - 1]
+    listed_at_most(rest, region, size)
+    if last.region == region and last.hotel < size {
+      count_differs_at(
+        range_list(0, size),
+        last.hotel,
+        at => lists(holders, region, at),
+        at => lists(rest, region, at),
+      )
+    } else {
+      count_same(
+        range_list(0, size),
+        at => lists(holders, region, at),
+        at => lists(rest, region, at),
+      )
+    }
+  }
+}
+
+// Each hotel needs an entry if it would inherit a copy but has no file, or the other way round.
+proof fn departures_need(layers: [Layer], hotels: [Hotel], path: Str, inherits_copy: Bool) {
+  require layers.size == hotels.size
+  require every at, hotel in hotels {
+    hotel.files.has(path) == inherits_copy or layers[at].items.has(path)
+  }
+
+  claim layers.count(own => own.items.has(path))
+    >= if inherits_copy {
+      hotels.size - count_having(hotels, path)
+    } else {
+      count_having(hotels, path)
+    }
+
+  if hotels.size > 0 {
+    departures_need(layers[..hotels.size - 1], hotels[..hotels.size - 1], path, inherits_copy)
+  }
+}
+
+// In a region where at most half of the hotels have the path, each of those needs a copy, or else
+// each of the others needs a marker.
+proof fn minority_needs(other: RegionLayers, top: Layer, region: Region, path: Str) {
+  require other.properties.size == region.hotels.size
+  require every at, hotel in region.hotels {
+    rules.served(other.properties[at], other.shared, top, path) == hotel.files.get(path)?.version
+  }
+
+  require 2 * count_having(region.hotels, path) <= region.hotels.size
+  claim rules.region_entry_count(other, path) >= count_having(region.hotels, path)
+
+  above = if other.shared.items.has(path) { other.shared } else { top }
+  departures_need(other.properties, region.hotels, path, entry_at(above, path) is :file(_))
+}
+
+proof fn rare_is_settled(plan: Plan, chain: Chain, path: Str, holders: [Holder]) {
+  require are_holders(holders, chain, path), has_own_copies(plan, holders, chain, path)
+  require holders.size == 1 or are_minorities(holders, chain)
+  claim is_settled(plan, chain, path)
+
+  prove every at, region in chain.regions {
+    rules.region_entry_count(plan.regions[at], path) == count_having(region.hotels, path)
+  }
+
+  prove every at, region in chain.regions {
+    count_having(region.hotels, path) <= count_in(holders, at)
+  } by {
+    listed_at_most(holders, at, region.hotels.size)
+  }
+
+  prove every other: Plan {
+    if rules.is_allowed(other, chain, path) {
+      rules.entry_count(plan, path) <= rules.entry_count(other, path)
+    }
+  } by {
+    if holders.size == 1 {
+      prove rules.entry_count(plan, path) <= 1
+      prove rules.entry_count(other, path) >= 1
+    } else {
+      prove every at, region in chain.regions {
+        rules.region_entry_count(other.regions[at], path) >= count_having(region.hotels, path)
+      } by {
+        minority_needs(other.regions[at], other.chain, region, path)
+      }
+    }
+  }
+}
+
 proof fn stays_settled(after: Plan, before: Plan, chain: Chain, changed: Str, path: Str) {
   require plan_changes_only(after, before, changed),
     path != changed,
