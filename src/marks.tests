@@ -75,6 +75,25 @@ test "a list with two path columns is refused, and not read in part" {
   }
 }
 
+test "a long list of marks takes seconds, whether they're for one hotel each or for all" {
+  set_time_limit(60s)
+  hotels = List.filled_by(100_000, at => Hotel {
+    name: "h{at}",
+    files: Map.of_pairs([("photos/{at}.jpg", SiteFile { version: 0 })]),
+  })
+
+  is_for_all = each(false, true)
+  marks = List.filled_by(hotels.size, at => Mark {
+    property: if is_for_all { "*" } else { "h{at}" },
+    path: "photos/{at}.jpg",
+    line: at + 2,
+  })
+
+  var chain = Chain { regions: [Region { name: "north", hotels }], contents: [] }
+  apply(marks, edit chain)
+  expect marked_files(chain).size == marks.size
+}
+
 // The rest compares a list of marks, from its text on, with the files that each row should cover.
 
 table Target | written: Str         | covered: List<SamplePath> {
