@@ -18,15 +18,15 @@ pub fn parse(text: Str) -> List<Mark> {
 }
 
 // The mark is for this hotel, and names the file or a folder at any height above it.
-pub spec fn Mark.names(self, hotel: Hotel, path: Str) -> Bool {
-  (@property == "*" or @property == hotel.name)
+pub spec fn Mark.names(self, hotel: Str, path: Str) -> Bool {
+  (@property == "*" or @property == hotel)
     and (path == @path or (@path.bytes + ['/']).is_prefix_of(path.bytes))
 }
 
 pub spec fn Mark.names_a_file(self, chain: Chain) -> Bool {
   any region in chain.regions {
     any hotel in region.hotels {
-      any path, _ in hotel.files { @names(hotel, path) }
+      any path, _ in hotel.files { @names(hotel.name, path) }
     }
   }
 }
@@ -36,7 +36,7 @@ pub spec fn is_site_marked(after: Hotel, before: Hotel, marks: [Mark]) -> Bool {
   after.name == before.name and every path: Text {
     after.files.get(path) == before.files.get(path).map(file => SiteFile {
       ..file,
-      is_marked: file.is_marked or any mark in marks { mark.names(before, path) },
+      is_marked: file.is_marked or any mark in marks { mark.names(before.name, path) },
     })
   }
 }
@@ -53,53 +53,90 @@ pub spec fn is_chain_marked(after: Chain, before: Chain, marks: [Mark]) -> Bool 
     and every at, region in before.regions { is_region_marked(after.regions[at], region, marks) }
 }
 
-fn Mark.covers(self, path: Str) -> Bool {
-  claim result == (path == @path or (@path.bytes + ['/']).is_prefix_of(path.bytes))
+// A mark without its line. There may be as many marks as files, so each file looks up the few keys
+// that could name it.
+data Key { property: Text, path: Text }
 
-  path.strip_prefix(@path) is some(rest) and (rest.is_empty() or rest.starts_with("/"))
-}
+fn Mark.key(self) -> Key { Key { property: @property, path: @path } }
 
-// Each of these three returns whether the mark covered any file.
-fn Mark.apply_to_site(self, edit hotel: Hotel) -> Bool {
-  claim is_site_marked(hotel, old hotel, [self])
-  claim result == any path, _ in (old hotel).files { @names(old hotel, path) }
+// Returns the path, and each folder above it.
+fn paths_covering(path: Str) -> List<Text> {
+  claim every other: Text {
+    result.has(other) == (path == other or (other.bytes + ['/']).is_prefix_of(path.bytes))
+  }
 
-  if @property != every_property and @property != hotel.name { return false }
-  var has_matched = false
-  for path, edit file in hotel.files {
-    if @covers(path) {
-      file.is_marked = true
-      has_matched = true
+  var paths: List<Text> = [path]
+  for at, byte in path.bytes {
+    invariant every other: Text {
+      paths.has(other)
+        == (path == other or (other.size < at and (other.bytes + ['/']).is_prefix_of(path.bytes)))
     }
+
+    if byte == '/' { paths.push(path[..at]) }
   }
 
-  has_matched
+  paths
 }
 
-fn Mark.apply_to_region(self, edit region: Region) -> Bool {
-  claim is_region_marked(region, old region, [self])
-  claim result == any hotel in (old region).hotels {
-    any path, _ in hotel.files { @names(hotel, path) }
-  }
-
-  var has_matched = false
-  for edit hotel in region.hotels {
-    if @apply_to_site(edit hotel) { has_matched = true }
-  }
-
-  has_matched
+fn keys_for(hotel: Str, path: Str) -> List<Key> {
+  [Key { property: hotel, path }, Key { property: every_property, path }]
 }
 
-fn Mark.apply(self, edit chain: Chain) -> Bool {
-  claim is_chain_marked(chain, old chain, [self])
-  claim result == @names_a_file(old chain)
-
-  var has_matched = false
-  for edit region in chain.regions {
-    if @apply_to_region(edit region) { has_matched = true }
+// `used` has the keys that have covered a file so far.
+type Index { marks: [Mark], listed: Set<Key>, used: Set<Key> = Set() }
+  claim every key: Key {
+    @listed.has(key) == any mark in @marks { mark.key() == key }
   }
 
-  has_matched
+// Returns whether any mark covers the file.
+fn Index.look_up(edit self, hotel: Str, path: Str) -> Bool {
+  claim @marks == old @marks
+  claim result == any mark in @marks { mark.names(hotel, path) }
+  claim every mark in @marks {
+    @used.has(mark.key()) == ((old @used).has(mark.key()) or mark.names(hotel, path))
+  }
+
+  keys = paths_covering(path).flat_map(covering => keys_for(hotel, covering))
+  prove every mark in @marks { keys.has(mark.key()) == mark.names(hotel, path) }
+  found = keys.filter(key => @listed.has(key))
+  @used.extend(found)
+  not found.is_empty()
+}
+
+fn Index.apply_to_site(edit self, edit hotel: Hotel) {
+  claim @marks == old @marks
+  claim is_site_marked(hotel, old hotel, @marks)
+  claim every mark in @marks {
+    @used.has(mark.key())
+      == ((old @used).has(mark.key())
+        or any path, _ in (old hotel).files { mark.names(hotel.name, path) })
+  }
+
+  for path, edit file in hotel.files {
+    if @look_up(hotel.name, path) { file.is_marked = true }
+  }
+}
+
+fn Index.apply_to_region(edit self, edit region: Region) {
+  claim @marks == old @marks
+  claim is_region_marked(region, old region, @marks)
+  claim every mark in @marks {
+    @used.has(mark.key())
+      == ((old @used).has(mark.key()) or any hotel in (old region).hotels {
+        any path, _ in hotel.files { mark.names(hotel.name, path) }
+      })
+  }
+
+  for edit hotel in region.hotels { @apply_to_site(edit hotel) }
+}
+
+fn Index.apply_to_chain(edit self, edit chain: Chain) {
+  claim is_chain_marked(chain, old chain, old @marks)
+  claim every mark in old @marks {
+    @used.has(mark.key()) == ((old @used).has(mark.key()) or mark.names_a_file(old chain))
+  }
+
+  for edit region in chain.regions { @apply_to_region(edit region) }
 }
 
 // Refuses a mark that covers nothing, since a typing mistake would leave its file free to be
@@ -109,8 +146,10 @@ pub fn apply(marks: [Mark], edit chain: Chain) {
   claim if succeeds { is_chain_marked(chain, old chain, marks) }
   claim succeeds == every mark in marks { mark.names_a_file(old chain) }
 
+  var index = Index { marks, listed: Set.of(marks.map(mark => mark.key())) }
+  index.apply_to_chain(edit chain)
   for mark in marks {
-    if not mark.apply(edit chain) {
+    if not index.used.has(mark.key()) {
       fail problem.on_line(mark.line, "\"{mark.path}\" matches no file of \"{mark.property}\"")
     }
   }
