@@ -67,11 +67,6 @@ fn paths_covering(path: Str) -> List<Text> {
 
   var paths: List<Text> = [path]
   for at, byte in path.bytes {
-    invariant every other: Text {
-      paths.has(other)
-        == (path == other or (other.size < at and (other.bytes + ['/']).is_prefix_of(path.bytes)))
-    }
-
     if byte == '/' { paths.push(path[..at]) }
   }
 

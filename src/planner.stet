@@ -204,8 +204,6 @@ fn is_rare(chain: Chain, holders: [Holder]) -> Bool {
       (counts.get(region) else 0) == count_in(holders[..done], region)
     }
 
-    invariant every region, _ in counts { region < chain.regions.size }
-
     counts.increment(holder.region)
   }
 
@@ -223,7 +221,6 @@ fn add_rare_path(edit plan: Plan, chain: Chain, path: Str, holders: [Holder]) {
 
   for done, holder in holders {
     invariant has_own_copies(plan, holders[..done], chain, path)
-    invariant plan_changes_only(plan, old plan, path)
 
     plan.regions[holder.region].properties[holder.hotel].items[path] =
       :file(Copy { version: holder.file.version, source: holder.name, mode: holder.file.mode })

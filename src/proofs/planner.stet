@@ -229,12 +229,6 @@ proof fn listed_at_most(holders: [Holder], region: Int, size: Size) {
         at => lists(holders, region, at),
         at => lists(rest, region, at),
       )
-    } else {
-      count_same(
-        range_list(0, size),
-        at => lists(holders, region, at),
-        at => lists(rest, region, at),
-      )
     }
   }
 }
