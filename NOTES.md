@@ -1,6 +1,20 @@
 # Notes
 
 ## Open questions about the spec
+- **Should copies keep their owners, groups and access lists?** Here they don't. A copy's permissions
+  apply to whoever built it and to the group that a new file gets, which can go wrong either way,
+  with no warning:
+  - If the sites are 750 root:www-data and root builds, every copy is 640 root:root, and the server
+    can read none of them.
+  - If a file is 660 root:staff and the build goes in a set-group-ID folder of www-data's, the server
+    can now read and write it. And a file whose access list let just one user write it comes out
+    writable by its whole group.
+
+  Keeping them would usually take root, and a rule for a shared copy whose hotels' owners differ. Or
+  the build could refuse such sites.
+- **Should folders keep their permissions?** Here they follow the umask. So with 077 the server can't
+  enter the tree, and with 002 the group can replace any file, even a read-only one. The names in a
+  private folder can be listed, and sites that only a folder above SITES kept private become public.
 - **What does the server take for a hiding marker?** The spec doesn't say. Here each layer has its
   copies in `files/PATH`, and its markers, which are empty files, in `hidden/PATH`. That way no file
   name is reserved. A marker hides one path, and not a folder.
@@ -9,8 +23,9 @@
   stays in its property's folder as well. Bytes that only marked files hold are never shared.
 - **Is "fewest" a count or a size?** Here it's a count, in which a copy and a marker are one each.
 - **What permissions should one copy have, if the hotels' files differed?** The spec is silent on
-  permissions. Here no hotel's server is locked out, so 600 and 644 give 644; mark a file to keep its
-  own. And one hotel's loose file can't open the others' page to changes, so 666 and 644 give 644.
+  permissions. Here sharing takes away no permission to read or run, so 600 and 644 give 644, and a
+  file that one hotel's server couldn't read may now be served. Mark a file to keep its own. And one
+  hotel's loose file can't open the others' page to changes, so 666 and 644 give 644.
 
 ## Rules that must always hold
 1. Every hotel serves exactly the paths and bytes that it did before: nothing lost, changed or added.
@@ -33,8 +48,10 @@
   list is refused if two columns have one of the names that it needs, or if a row has more or fewer
   cells than the header.
 - A hotel that's listed twice, or has no folder, is refused. So is a folder among the sites that
-  isn't listed, unless its name starts with a dot. Loose files there are ignored.
-- A mark that matches no file is refused, since it may be a typing mistake.
+  isn't listed, unless its name starts with a dot. Loose files there are ignored, but a link counts
+  as an unlisted folder, and a hotel's own folder can't be one.
+- A mark that matches no file is refused, since it may be a typing mistake. A file whose path
+  starts or ends with a space can't be marked by that path, since even a quoted cell is trimmed.
 - Every file in a site counts, dot files too. A link, a pipe or a device in a site is refused.
 - Empty folders, owners, groups, times, access lists and the set-ID and sticky bits aren't carried
   over. Nor are folders' permissions: new folders and markers follow the umask, so the names in a
@@ -54,5 +71,7 @@
   read, and stops with nothing built if one that it has to copy has changed since.
 - Nothing is built if the preview can't be printed. If only the last line, `Built`, can't be, the
   run warns and still exits with 0.
+- If the disk fails on the very last sync, the run exits with 1 though the whole tree is there, since
+  a power cut could still lose it.
 - A killed build leaves a `.partial-tree-of-NAME` folder beside `--out`, which the next build removes.
-  A site that holds such a folder can't be built.
+  A site that holds such a folder can be previewed, but not built.

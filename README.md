@@ -45,7 +45,11 @@ To build that tree after the preview, add `--out` and a folder that doesn't exis
   has no wildcards. The property `*` means each hotel that has the path.
 
 It exits with 0 on success, 1 if it couldn't do the job, and 2 for a wrong command line. A made-up
-chain of 9,000 hotels, with 580,000 files and 1 GB, took about 20 seconds and 120 MB.
+chain of 9,000 hotels, with 580,000 files and 1 GB, took about 20 seconds and 120 MB. Very
+many small regions are slower: 900 regions with 20 files of their own each add about 6 seconds.
+
+Copies keep their permission bits, but not their owners, groups or access lists, and new folders
+follow the umask. So check who can read the new tree before you serve it. NOTES.md has examples.
 
 ## Serving the new tree
 For a request for PATH, the server tries the layers `properties/PROPERTY`, `regions/REGION` and
@@ -74,7 +78,8 @@ gets marked, nothing else changes, and the marks are refused exactly when one of
 
 **Proved of permissions,** one step at a time: a folder that the group or the others can't enter takes
 away all their permissions and no one else's, and two files' permissions combine as NOTES.md says.
-Applying those steps to the right folders and files is only tested.
+Applying those steps to the right folders and files is only tested, and so is each shared copy's
+result. The proofs are about the bits, and not about which people they apply to.
 
 **Proved of a run:** no file is written without `--out`. The builder is only ever given the planner's
 plan for the chain that was read, and only after that plan's preview has been printed. A run with
@@ -87,8 +92,8 @@ plan for the chain that was read, and only after that plan's preview has been pr
 - The runtime lets it write nowhere but the `--out` folder, and its draft beside it.
 
 **Only tested:**
-- Reading the sites and the two lists, including that no hotel is left out or listed twice, and that
-  the marks that were read are applied before planning.
+- Reading the command line, the sites and the two lists, including that no hotel is left out or
+  listed twice, and that no mark is dropped before planning.
 - The preview and writing the tree. Drawn chains are built on a simulated disk, and then each hotel's
   site, the whole preview and each copy's permissions are compared with the files that were written.
   Scripts also check sites and permissions on a real disk.
