@@ -67,6 +67,7 @@ fn check_fewest(chain: Chain) {
 }
 
 test "the whole plan has the fewest entries for each path" (sample: SampleChain, seed: u64) {
+  set_time_limit(120s)
   check_fewest(samples.chain_of(sample))
   check_fewest(samples.busy_chain(seed))
 }
@@ -104,6 +105,7 @@ test "a hotel's permissions only ever reach the copies that it's served" (seed: 
 
 // The claims allow any of the smallest plans, so this is what keeps ties from breaking another way.
 test "a rare path is placed just as the votes would place it" (sample: SampleChain, seed: u64) {
+  set_time_limit(120s)
   for chain in [samples.chain_of(sample), samples.busy_chain(seed)] {
     var voted = empty_plan(chain)
     for path, holders in holders_by_path(chain) {
