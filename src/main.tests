@@ -5,6 +5,7 @@ import server/scenarios {
   CommandResult, becomes_true, check_all_or_nothing, check_concurrent, main_host, read_file,
   run_command, set_disk_fault, start_command, write_file,
 }
+import unix { Process }
 import ./described { Tree }
 import ./samples { SampleChain, SamplePath }
 
@@ -244,6 +245,60 @@ test "two builds of one folder at once leave one whole tree" with scenarios {
   with_example(
     () => check_concurrent("{command} --out new", "{command} --marks marks.csv --out new")
   )
+}
+
+const root = 0
+const www_data = 33
+
+// Who owns a file or a folder, and its mode.
+data Label { mode: Int, user: Int = root, group: Int = root }
+
+fn set_label(path: Path, label: Label) {
+  file_details.chown(path, label.user, label.group)
+  file_details.chmod(path, label.mode)
+}
+
+fn label_of(path: Path) -> Label {
+  found = file_details.metadata(path, false) else panic("{path} is missing")
+  Label { mode: found.mode, user: found.user, group: found.group }
+}
+
+// Labels everything below sites/.
+fn label_sites(folders: Label, files: Label) {
+  for entry in io.walk("sites", _ => true) {
+    set_label(entry.path, if entry.stat.kind is :folder { folders } else { files })
+  }
+}
+
+fn build_with_group(group: Int) -> CommandResult {
+  main_host().edit_disk(disk => { disk.group = group })
+  Process.group.answer_next(group)
+  run_command("{command} --marks marks.csv --out new")
+}
+
+test "sites that only the server's group can read are only built with that group" with scenarios {
+  with_example(() => {
+    files = each(Label { mode: 0o640, group: www_data }, Label { mode: 0o644 })
+    label_sites(Label { mode: 0o750, group: www_data }, files)
+    names = io.list_names(".")
+    expect build_with_group(root) == refusal(
+      "sites/bergen relies on its group, 33, and the tree's would be 0, so build as group 33"
+    )
+    expect io.list_names(".") == names
+
+    expect build_with_group(www_data) == CommandResult { stdout: "{example_preview}Built new\n" }
+    expect label_of("new/chain/files/index.html") == Label { mode: 0o640, group: www_data }
+  })
+}
+
+test "another user's private file can be previewed, but not built" with scenarios {
+  with_example(() => {
+    set_label("sites/rome/wifi.txt", Label { mode: 0o600, user: www_data, group: www_data })
+    expect build_with_group(root) == refusal(
+      "sites/rome/wifi.txt relies on its owner, 33, and the tree's would be 0, so build as user 33"
+    )
+    expect run_command("{command} --marks marks.csv") == CommandResult { stdout: example_preview }
+  })
 }
 
 // The rest builds drawn chains.
