@@ -7,6 +7,7 @@ import server/scenarios {
 }
 import unix { Process }
 import ./described { Tree }
+import ./people { Label, label_of, root, set_label, www_data }
 import ./samples { SampleChain, SamplePath }
 
 const command = "sites --hotels hotels.csv"
@@ -247,22 +248,6 @@ test "two builds of one folder at once leave one whole tree" with scenarios {
   )
 }
 
-const root = 0
-const www_data = 33
-
-// Who owns a file or a folder, and its mode.
-data Label { mode: Int, user: Int = root, group: Int = root }
-
-fn set_label(path: Path, label: Label) {
-  file_details.chown(path, label.user, label.group)
-  file_details.chmod(path, label.mode)
-}
-
-fn label_of(path: Path) -> Label {
-  found = file_details.metadata(path, false) else panic("{path} is missing")
-  Label { mode: found.mode, user: found.user, group: found.group }
-}
-
 // Labels everything below sites/.
 fn label_sites(folders: Label, files: Label) {
   for entry in io.walk("sites", _ => true) {
@@ -387,7 +372,7 @@ test "a busy chain is built as previewed, with the same sites" (seed: u64) with 
 }
 
 // Gives each file and folder of the sites a mode. Returns the part of each file's mode that can be
-// used through the folders above it, by its name below sites/.
+// used through the folders above it, by its name.
 fn draw_modes(seed: u64) -> Map<Text, Int> {
   file_modes = [0o644, 0o644, 0o664, 0o666, 0o600, 0o640, 0o444, 0o400, 0o755, 0o500]
   folder_modes = [0o755, 0o755, 0o755, 0o755, 0o775, 0o711, 0o750, 0o705, 0o744, 0o700]
@@ -407,32 +392,27 @@ fn draw_modes(seed: u64) -> Map<Text, Int> {
       if folder_mode & 0o001 == 0 { mode &= 0o770 }
     }
 
-    usable[entry.name] = mode
+    usable["sites/{entry.name}"] = mode
   }
 
   usable
 }
 
-fn built_mode(folder: Str, path: Str) -> Int? {
-  file_details.metadata_in(io.Folder.open_to_read("new"), "{folder}/files/{path}")
-    .map(found => found.mode & 0o7777)
-}
-
-// Returns the modes of the files that each copy is served in place of, by its layer and path.
-fn modes_by_copy(tree: Tree, chain: Chain, usable: Map<Text, Int>) -> Map<(Text, Text), List<Int>> {
-  var modes = Map<(Text, Text), List<Int>>()
+// Returns the names of the files that each copy is served in place of, by the copy's name.
+fn originals_by_copy(tree: Tree, chain: Chain) -> Map<Text, List<Text>> {
+  var originals = Map<Text, List<Text>>()
   for region in chain.regions {
     for hotel in region.hotels {
       layers: List<Text> = ["properties/{hotel.name}", "regions/{region.name}", "chain"]
       for path, _ in hotel.files {
         layer = layers.first_where(folder => tree.has("{folder}/files/{path}"))
           else panic("{hotel.name} has lost {path}")
-        modes.get_or_insert((layer, path), []).push(usable["{hotel.name}/{path}"])
+        originals.get_or_insert("new/{layer}/files/{path}", []).push("sites/{hotel.name}/{path}")
       }
     }
   }
 
-  modes
+  originals
 }
 
 fn expected_mode(modes: [Int]) -> Int {
@@ -457,8 +437,47 @@ test "each copy gets its permissions from just the files that it replaces" (seed
     usable = draw_modes(seed)
     expect run_command("{command} --marks marks.csv --out new").exit_code == 0
     tree = built_tree()
-    replaced = modes_by_copy(tree, chain, usable)
+    replaced = originals_by_copy(tree, chain)
     expect replaced.size == tree.count((name, _) => name.contains("/files/"))
-    for (layer, path), modes in replaced { expect built_mode(layer, path) == expected_mode(modes) }
+    built = people.labels("new")
+    for name, originals in replaced {
+      expect built[name].mode == expected_mode(originals.map(original => usable[original]))
+    }
+  })
+}
+
+fn check_nobody_is_locked_out(chain: Chain) {
+  before = people.labels("sites")
+  after = people.labels("new")
+  for name, originals in originals_by_copy(built_tree(), chain) {
+    for person in people.everyone() {
+      if originals.any(original => person.can(:reading, original, before)) {
+        expect person.can(:reading, name, after)
+      }
+    }
+  }
+}
+
+test "whoever could read a file can read its copy, or the build is refused for cause" (seed: u64)
+    with scenarios {
+  set_time_limit(120s)
+  chain = samples.busy_chain(seed)
+  group = if seed % 2 == 0 { root } else { www_data }
+  scenarios.run(main, autostart: false, () => {
+    write_chain(chain)
+    people.draw_labels(seed, group)
+    reasons = people.reasons_to_refuse(group)
+    names = io.list_names(".")
+    built = build_with_group(group)
+    if built.exit_code == 0 {
+      check_nobody_is_locked_out(chain)
+      expect reasons.is_empty()
+    } else {
+      expect built.exit_code == 1 and built.stdout == "" and io.list_names(".") == names
+      expect reasons.any(
+        (name, wanted) => built.stderr.starts_with("hoist: {name} relies on ")
+          and built.stderr.ends_with("build as {wanted}\n")
+      )
+    }
   })
 }
