@@ -1,17 +1,6 @@
 # Notes
 
 ## Open questions about the spec
-- **Should copies keep their owners, groups and access lists?** Here they don't. A copy's permissions
-  apply to whoever built it and to the group that a new file gets, which can go wrong either way,
-  with no warning:
-  - If the sites are 750 root:www-data and root builds, every copy is 640 root:root, and the server
-    can read none of them.
-  - If a file is 660 root:staff and the build goes in a set-group-ID folder of www-data's, the server
-    can now read and write it. And a file whose access list let just one user write it comes out
-    writable by its whole group.
-
-  Keeping them would usually take root, and a rule for a shared copy whose hotels' owners differ. Or
-  the build could refuse such sites.
 - **Should folders keep their permissions?** Here they follow the umask. So with 077 the server can't
   enter the tree, and with 002 the group can replace any file, even a read-only one. The names in a
   private folder can be listed, and sites that only a folder above SITES kept private become public.
@@ -53,6 +42,8 @@
 - A mark that matches no file is refused, since it may be a typing mistake. A file whose path
   starts or ends with a space can't be marked by that path, since even a quoted cell is trimmed.
 - Every file in a site counts, dot files too. A link, a pipe or a device in a site is refused.
+- An access list is a POSIX one. A folder's default list doesn't count, since it doesn't say who may
+  enter. If several files or folders stand in the way of a build, the first that's met is named.
 - Empty folders, owners, groups, times, access lists and the set-ID and sticky bits aren't carried
   over. Nor are folders' permissions: new folders and markers follow the umask, so the names in a
   private folder can be listed.
@@ -65,8 +56,8 @@
   only if they could write all of them.
 - The exceptions are the marked files, and each entry that replaces or hides a copy above it. A
   marked file's line says so if the same bytes are shared from unmarked files.
-- `--out` can't exist yet or be inside the sites, and the folder above it has to exist. Every layer
-  gets a folder, even if it's empty.
+- `--out` can't exist yet or be inside the sites, and the folder above it has to exist. All that is
+  checked before the preview. Every layer gets a folder, even if it's empty.
 - A build plans afresh, and prints its own preview. It uses each file as it was when it was first
   read, and stops with nothing built if one that it has to copy has changed since.
 - Nothing is built if the preview can't be printed. If only the last line, `Built`, can't be, the

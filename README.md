@@ -48,8 +48,27 @@ It exits with 0 on success, 1 if it couldn't do the job, and 2 for a wrong comma
 chain of 9,000 hotels, with 580,000 files and 1 GB, took about 20 seconds and 120 MB. Very
 many small regions are slower: 900 regions with 20 files of their own each add about 6 seconds.
 
-Copies keep their permission bits, but not their owners, groups or access lists, and new folders
-follow the umask. So check who can read the new tree before you serve it. NOTES.md has examples.
+## Building as the server's group
+Copies keep their permission bits, but the whole tree has one owner, who is whoever builds it, and
+one group. That's the group of the folder above `--out` if it's set-group-ID, and otherwise the one
+that you run with. So if the sites are root:www-data, with 750 folders and 640 files, run this as root:
+
+    sg www-data -c 'tmp/main sites --hotels hotels.csv --out layers'
+
+Or put `--out` in a set-group-ID folder of www-data's.
+
+A build is refused, with no preview and nothing written, if the sites rely on another owner or group.
+It looks at each file that the others can't read, and at each folder on the way to a file, from SITES
+down, that they can't enter:
+- If its group can read or enter it, that has to be the tree's group, and it can't have an access list.
+- If its group can't either, its owner has to be the tree's owner.
+
+A run without `--out` makes no such check. These limits remain:
+- Owners and access lists aren't copied.
+- A server that reads a 640 file as its owner isn't noticed, and may be locked out.
+- Sites that rely on several groups or owners can't be built.
+- Folders above SITES aren't looked at, so sites that only such a folder kept private become public.
+- New folders follow the umask.
 
 ## Serving the new tree
 For a request for PATH, the server tries the layers `properties/PROPERTY`, `regions/REGION` and

@@ -1,10 +1,13 @@
 // Writes a plan's tree to a new folder.
+import file_details
 import file_trees
 import io
 import sha256 { Sha256 }
 import system { EntryMetadata }
+import unix { FileInfo, Process }
 import ./chain { Chain, Content }
 import ./layers { Copy, Plan }
+import ./permissions { Owners }
 import ./problem { Problem }
 import ./sites
 
@@ -26,6 +29,20 @@ pub fn check_destination(out: Path, sites_folder: Path) {
   }
 
   if io.exists(out) { fail Problem { message: "{out} already exists" } }
+}
+
+const set_group_id = 0o2000
+
+// Returns the owner and the group that everything in a tree at `out` will get.
+pub fn owners_at(out: Path) -> Owners {
+  // Unlike a path to the folder above, this is within the program's limits.
+  above = match FileInfo.open_parent(out, :read) {
+    :ok(folder) => file_details.metadata_of(folder)
+    :failed(reason) => fail io.error(out, reason)
+  }
+
+  group = if above.mode & set_group_id != 0 { above.group } else { Process.group() }
+  Owners { user: Process.user(), group }
 }
 
 // One thing to create, by its name in the new tree.

@@ -11,7 +11,11 @@ with Fs, Disk, FileInfo, FileControl = FakeDisk.new(), Process = FakeProcess.new
 fn build_page<E>(page: [u8], meanwhile: fn() fails E) {
   for hotel in ["oslo", "bergen"] { Fs.files["sites/{hotel}/index.html"] = copy page }
   folder = io.Folder.open_to_read("sites")
-  chain = sites.read(folder, hierarchy.parse("property,region\noslo,north\nbergen,north\n"))
+  chain = sites.read(
+    folder,
+    hierarchy.parse("property,region\noslo,north\nbergen,north\n"),
+    owners_at("out"),
+  )
   plan = planner.make_plan(chain)
   meanwhile()
   build(plan, chain, folder, "out")
@@ -46,7 +50,7 @@ test "a copy gets any mode that the plan gives it" {
   mode: Mode = each(0o000, 0o044, 0o400, 0o777)
   Fs.files["sites/oslo/key"] = [1]
   folder = io.Folder.open_to_read("sites")
-  var chain = sites.read(folder, hierarchy.parse("property,region\noslo,north\n"))
+  var chain = sites.read(folder, hierarchy.parse("property,region\noslo,north\n"), owners_at("out"))
   chain.regions[0].hotels[0].files["key"].mode = mode
   build(planner.make_plan(chain), chain, folder, "out")
   expect file_details.metadata("out/properties/oslo/files/key", false).map(it => it.mode & 0o7777)

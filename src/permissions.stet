@@ -1,7 +1,44 @@
-// Works out the permissions of the new tree's copies.
+// Works out the permissions of the new tree's copies, and whether one owner and one group will do.
 
 // The nine permission bits.
 pub type Mode = Int where 0 <= it <= 0o777
+
+pub data Owners { user: Int, group: Int }
+
+// Who may use one of the sites' files or folders. If it has an access list, the group's bits of
+// `mode` are only the most that the list gives anyone.
+pub data Access { mode: Mode, owners: Owners, has_list: Bool = false }
+
+// What the server needs of a file or a folder, and the bits that allow it.
+pub table Need | group_bit: Mode | others_bit: Mode {
+  reading      | 0o040           | 0o004
+  entering     | 0o010           | 0o001
+}
+
+pub type Reliance = owner | group | access_list
+
+// Returns what people rely on to meet the need, if a tree with these owners won't have it.
+pub fn Access.missing_from(self, tree: Owners, need: Need) -> Reliance? {
+  // What's open to the others is never refused.
+  claim if @mode & need.others_bit != 0 { result is none }
+
+  // What's open to just its group has to be the tree's group's, and have no access list.
+  claim if @mode & (need.group_bit | need.others_bit) == need.group_bit {
+    (result is none) == (@owners.group == tree.group and not @has_list)
+  }
+
+  // What's open to neither has to be the tree's owner's.
+  claim if @mode & (need.group_bit | need.others_bit) == 0 {
+    (result is none) == (@owners.user == tree.user)
+  }
+
+  if @mode & need.others_bit != 0 { return none }
+  if @mode & need.group_bit == 0 {
+    return if @owners.user == tree.user { none } else { :owner }
+  }
+
+  if @has_list { :access_list } else if @owners.group == tree.group { none } else { :group }
+}
 
 // Returns the part of `mode` that people can use on something in a folder. The new tree doesn't
 // have the sites' folders, so a file that one of them kept private has to be private by itself.

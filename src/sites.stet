@@ -4,7 +4,7 @@ import io
 import sha256 { Sha256 }
 import ./chain { Chain, Content, Hotel, Region, SiteFile }
 import ./hierarchy
-import ./permissions { Mode }
+import ./permissions { Access, Mode, Need, Owners, Reliance }
 import ./problem { Problem }
 import ./votes { Version }
 
@@ -27,8 +27,50 @@ fn refuse_unlisted(sites: io.Folder, listed: [hierarchy.Region]) {
   }
 }
 
-fn mode_of(opened: any file_details.Opened) -> Mode {
-  file_details.metadata_of(opened).mode & 0o777
+// A folder's default list doesn't count, since it says nothing about who may enter.
+fn has_access_list(opened: any file_details.Opened) -> Bool {
+  names = file_details.attributes(opened) catch io.Error { reason: :unsupported, .. } {
+    return false
+  }
+
+  names.any(name => name == "system.posix_acl_access".bytes)
+}
+
+fn refusal_for(name: Str, missing: Reliance, access: Access, tree: Owners) -> Problem {
+  Owners { user, group } = access.owners
+  reason = match missing {
+    :owner => "owner, {user}, and the tree's would be {tree.user}, so build as user {user}"
+    :group => "group, {group}, and the tree's would be {tree.group}, so build as group {group}"
+    :access_list => "access list, which isn't copied, so use a group in its place"
+  }
+
+  list = if access.has_list and missing is :owner { "has an access list and " } else { "" }
+  Problem { message: "{name} {list}relies on its {reason}" }
+}
+
+// The way from SITES to a file or a folder. `mode` is the part of its mode that can be used, and
+// `refusal` is for the first thing on the way that the tree can't stand in for.
+data Way { mode: Mode = 0o777, refusal: Problem? = none }
+
+// Goes one step further. Nothing is refused unless there's a tree to build.
+fn Way.on_to(
+  self,
+  opened: any file_details.Opened,
+  name: Str,
+  need: Need,
+  to_build: Owners?,
+) -> Way {
+  found = file_details.metadata_of(opened)
+  mode = found.mode & 0o777
+  tree = to_build else return Way { mode: permissions.within(mode, @mode) }
+  owners = Owners { user: found.user, group: found.group }
+  access = Access { mode, owners, has_list: has_access_list(opened) }
+  refusal = access.missing_from(tree, need).map(missing => refusal_for(name, missing, access, tree))
+  Way { mode: permissions.within(mode, @mode), refusal: @refusal else refusal }
+}
+
+fn Way.into(self, folder: io.Folder, tree: Owners?) -> Way {
+  @on_to(folder, folder.name, :entering, tree)
 }
 
 // Returns "" for a name at the top of its site.
@@ -38,15 +80,20 @@ fn folder_above(path: Str) -> Str {
 }
 
 // Gives each content that isn't in `versions` yet the next number.
-fn read_hotel(sites: io.Folder, name: Str, edit versions: Map<Content, Version>) -> Hotel {
+fn read_hotel(
+  sites: io.Folder,
+  name: Str,
+  tree: Owners?,
+  edit versions: Map<Content, Version>,
+) -> Hotel {
   site = sites.subfolder(name)
   var files = Map<Text, SiteFile>()
-  var folders = Map<Text, Mode>()
-  folders[""] = permissions.within(mode_of(site), mode_of(sites))
+  var folders = Map<Text, Way>()
+  folders[""] = Way {}.into(sites, tree).into(site, tree)
   for entry in site.walk(enter: _ => true) {
     above = folders.get(folder_above(entry.name)) else panic("a folder comes before what's in it")
     if entry.stat.kind is :folder {
-      folders[entry.name] = permissions.within(mode_of(site.subfolder(entry.name)), above)
+      folders[entry.name] = above.into(site.subfolder(entry.name), tree)
       continue
     }
 
@@ -56,23 +103,27 @@ fn read_hotel(sites: io.Folder, name: Str, edit versions: Map<Content, Version>)
     }
 
     file = site.open(entry.name)
+    way = above.on_to(file, file.name, :reading, tree)
+    if way.refusal is some(problem) { fail problem }
     content = read_content(file)
     next_version = versions.size
     files[entry.name] = SiteFile {
       version: versions.get_or_insert(content, next_version),
-      mode: permissions.within(mode_of(file), above),
+      mode: way.mode,
     }
   }
 
   Hotel { name, files }
 }
 
-pub fn read(sites: io.Folder, listed: [hierarchy.Region]) -> Chain {
+// `tree` has the owners of the tree that will be built, if one will. Sites that rely on any others
+// are refused.
+pub fn read(sites: io.Folder, listed: [hierarchy.Region], tree: Owners?) -> Chain {
   refuse_unlisted(sites, listed)
   var versions = Map<Content, Version>()
   regions = listed.map(region => Region {
     name: region.name,
-    hotels: region.properties.map(name => read_hotel(sites, name, edit versions)),
+    hotels: region.properties.map(name => read_hotel(sites, name, tree, edit versions)),
   })
 
   Chain { regions, contents: versions.keys() }

@@ -69,6 +69,10 @@ chmod 600 sites/a/index.html
 set_list sites/a/index.html access 6 6 0 6 0
 expect_refusal root plain 'sites/a/index.html relies on its access list'
 
+chown www-data sites/a/index.html
+chmod 600 sites/a/index.html
+expect_refusal root plain 'sites/a/index.html has an access list and relies on its owner'
+
 make_sites
 set_list sites/b/img access 7 5 0 5 0
 expect_refusal root plain 'sites/b/img relies on its access list'
