@@ -7,7 +7,7 @@ import server/scenarios {
 }
 import unix { Process }
 import ./described { Tree }
-import ./people { Label, label_of, root, set_label, www_data }
+import ./people { Label, label_of, root, set_label, staff, www_data }
 import ./samples { SampleChain, SamplePath }
 
 const command = "sites --hotels hotels.csv"
@@ -283,6 +283,24 @@ test "another user's private file can be previewed, but not built" with scenario
       "sites/rome/wifi.txt relies on its owner, 33, and the tree's would be 0, so build as user 33"
     )
     expect run_command("{command} --marks marks.csv") == CommandResult { stdout: example_preview }
+  })
+}
+
+test "another group's right to write doesn't pass to the tree's group" with scenarios {
+  with_example(() => {
+    theirs = Label { mode: 0o664, user: www_data, group: staff }
+    label_sites(Label { ..theirs, mode: 0o775 }, theirs)
+    expect build_with_group(root).exit_code == 0
+    expect label_of("new/chain/files/index.html") == Label { mode: 0o644 }
+    expect label_of("new/properties/rome/files/wifi.txt") == Label { mode: 0o644 }
+  })
+}
+
+test "what's closed to just another group isn't closed to the tree's" with scenarios {
+  with_example(() => {
+    label_sites(Label { mode: 0o705, group: staff }, Label { mode: 0o604, group: staff })
+    expect build_with_group(www_data).exit_code == 0
+    expect label_of("new/chain/files/index.html") == Label { mode: 0o644, group: www_data }
   })
 }
 

@@ -83,3 +83,16 @@ chmod 750 sites
 set_list sites default 7 5 0 5 0
 build root plain
 expect_tree plain 640 root
+
+make_sites
+find sites -type f -exec chgrp staff {} + -exec chmod 660 {} +
+expect_refusal root servers 'sites/a/.* relies on its group'
+find sites -type f -exec chmod 664 {} +
+build root servers
+expect_tree servers 644 www-data
+
+# The list lets just www-data write these, but they show as 664.
+make_sites
+for file in $(find sites -type f); do set_list "$file" access 6 6 4 6 4; done
+build root plain
+expect_tree plain 644 root
