@@ -7,7 +7,7 @@ import server/scenarios {
 }
 import unix { Process }
 import ./described { Tree }
-import ./people { Label, label_of, root, set_label, staff, www_data }
+import ./people { Label, Person, Right, label_of, root, set_label, staff, www_data }
 import ./samples { SampleChain, SamplePath }
 
 const command = "sites --hotels hotels.csv"
@@ -464,19 +464,30 @@ test "each copy gets its permissions from just the files that it replaces" (seed
   })
 }
 
-fn check_nobody_is_locked_out(chain: Chain) {
+// `group` is the tree's.
+fn check_rights(chain: Chain, group: Int) {
   before = people.labels("sites")
   after = people.labels("new")
   for name, originals in originals_by_copy(built_tree(), chain) {
+    // Nobody is locked out.
     for person in people.everyone() {
       if originals.any(original => person.can(:reading, original, before)) {
         expect person.can(:reading, name, after)
       }
     }
+
+    // The tree's group and the others have just the rights that they had.
+    for person in [Person { groups: [group] }, Person { groups: [] }] {
+      for right in Right.all {
+        had = originals.count(original => person.can(right, original, before))
+        keeps = if right is :writing { had == originals.size } else { had > 0 }
+        expect person.can(right, name, after) == keeps
+      }
+    }
   }
 }
 
-test "whoever could read a file can read its copy, or the build is refused for cause" (seed: u64)
+test "a build keeps people's rights, whoever owns the sites, or is refused for cause" (seed: u64)
     with scenarios {
   set_time_limit(120s)
   chain = samples.busy_chain(seed)
@@ -488,7 +499,7 @@ test "whoever could read a file can read its copy, or the build is refused for c
     names = io.list_names(".")
     built = build_with_group(group)
     if built.exit_code == 0 {
-      check_nobody_is_locked_out(chain)
+      check_rights(chain, group)
       expect reasons.is_empty()
     } else {
       expect built.exit_code == 1 and built.stdout == "" and io.list_names(".") == names

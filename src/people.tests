@@ -94,10 +94,12 @@ pub fn reasons_to_refuse(group: Int) -> Map<Text, Text> {
 }
 
 fn draw_label(edit rng: random.Rng, is_folder: Bool) -> Label {
-  file_modes = [0o644, 0o644, 0o664, 0o666, 0o640, 0o660, 0o600, 0o620, 0o754, 0o710]
-  folder_modes = [0o755, 0o755, 0o755, 0o755, 0o775, 0o711, 0o750, 0o710, 0o744, 0o700]
+  file_modes = [0o644, 0o644, 0o664, 0o666, 0o640, 0o660, 0o600, 0o620, 0o754, 0o710, 0o604, 0o647]
+  folder_modes = [
+    0o755, 0o755, 0o755, 0o755, 0o775, 0o711, 0o750, 0o710, 0o744, 0o700, 0o705, 0o741,
+  ]
   Label {
-    mode: if is_folder { folder_modes[rng.below(10)] } else { file_modes[rng.below(10)] },
+    mode: if is_folder { folder_modes[rng.below(12)] } else { file_modes[rng.below(12)] },
     user: [root, www_data][rng.below(2)],
     group: [root, www_data, staff][rng.below(3)],
   }
