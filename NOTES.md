@@ -24,6 +24,7 @@
 4. The original sites are never changed, nor is anything else that was there. A preview writes
    nothing.
 5. The new tree appears whole or not at all, and is the one that the preview showed.
+6. A build that succeeds gives the tree's group no right to a file that only another group had.
 
 ## Other rules that a user would notice
 - A copy or a marker goes in a shared layer only if that makes the count smaller. So a file that
@@ -47,9 +48,9 @@
 - Empty folders, owners, groups, times, access lists and the set-ID and sticky bits aren't carried
   over. Nor are folders' permissions: new folders and markers follow the umask, so the names in a
   private folder can be listed.
-- A property's own copy has its file's permissions, whatever the umask is. But the group or the
-  others get none if they couldn't enter every folder on the way to the file, from SITES down. So a
-  644 file in a 700 folder becomes 600. Folders above SITES aren't looked at.
+- A property's own copy has its file's permissions, as README.md counts them for the tree's group,
+  whatever the umask is. But the group or the others get none if they couldn't enter every folder on
+  the way to the file, from SITES down. So a 644 file in a 700 folder becomes 600.
 - A shared copy combines those permissions of the files that it's served in place of, and is made
   from the first of them. It gets each permission to read or run that any of them had, so a private
   file stays private unless it's shared with one that wasn't. The group or the others can write it

@@ -40,6 +40,18 @@ pub fn Access.missing_from(self, tree: Owners, need: Need) -> Reliance? {
   if @has_list { :access_list } else if @owners.group == tree.group { none } else { :group }
 }
 
+// Returns the mode that stands for this one in a tree with these owners.
+pub fn Access.mode_in(self, tree: Owners) -> Mode {
+  claim result & 0o707 == @mode & 0o707
+
+  // What was another group's gives the tree's group exactly what it gave the others.
+  claim (result >> 3) & 0o7
+    == (if @owners.group == tree.group and not @has_list { @mode >> 3 } else { @mode }) & 0o7
+
+  if @owners.group == tree.group and not @has_list { return @mode }
+  (@mode & 0o707) | ((@mode & 0o007) << 3)
+}
+
 // Returns the part of `mode` that people can use on something in a folder. The new tree doesn't
 // have the sites' folders, so a file that one of them kept private has to be private by itself.
 pub fn within(mode: Mode, folder: Mode) -> Mode {
@@ -63,4 +75,36 @@ pub fn combined(a: Mode, b: Mode) -> Mode {
   claim result & 0o022 == a & b & 0o022
 
   ((a | b) & ~others_write) | (a & b)
+}
+
+// The rest says what those rules mean for people.
+
+pub data Person { user: Int, groups: List<Int> }
+
+// The three bits that the system applies to the person, if there's no access list.
+pub spec fn Person.rights(self, mode: Mode, owners: Owners) -> Int {
+  if @user == owners.user { return (mode >> 6) & 0o7 }
+  if @groups.has(owners.group) { (mode >> 3) & 0o7 } else { mode & 0o7 }
+}
+
+// Unless it's refused, whoever could read a file or enter a folder, other than as its owner, still
+// can. An access list may have given anyone the group's bits.
+pub proof fn nobody_is_locked_out(person: Person, access: Access, tree: Owners, need: Need) {
+  require access.missing_from(tree, need) is none
+  require person.user != access.owners.user and person.user != tree.user
+
+  claim if person.rights(access.mode, access.owners) & need.others_bit != 0
+      or (access.has_list and access.mode & (need.group_bit | need.others_bit) != 0) {
+    person.rights(access.mode_in(tree), tree) & need.others_bit != 0
+  }
+}
+
+// Being in just the tree's group gives no more than it did, or with an access list, no more than
+// being in none.
+pub proof fn the_group_gains_nothing(person: Person, access: Access, tree: Owners) {
+  require person.groups == [tree.group]
+  require person.user != access.owners.user and person.user != tree.user
+
+  claim person.rights(access.mode_in(tree), tree)
+    == if access.has_list { access.mode & 0o7 } else { person.rights(access.mode, access.owners) }
 }

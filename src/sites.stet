@@ -66,7 +66,7 @@ fn Way.on_to(
   owners = Owners { user: found.user, group: found.group }
   access = Access { mode, owners, has_list: has_access_list(opened) }
   refusal = access.missing_from(tree, need).map(missing => refusal_for(name, missing, access, tree))
-  Way { mode: permissions.within(mode, @mode), refusal: @refusal else refusal }
+  Way { mode: permissions.within(access.mode_in(tree), @mode), refusal: @refusal else refusal }
 }
 
 fn Way.into(self, folder: io.Folder, tree: Owners?) -> Way {
