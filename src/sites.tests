@@ -45,6 +45,14 @@ test "a private file can be built by its owner, whoever that is" {
   expect read_oslo(Owners { user: 33, group: 33 }).regions[0].hotels[0].files["key"].mode == 0o600
 }
 
+test "a server that builds can read its copy of a file that the file's owner couldn't" {
+  Fs.files["sites/oslo/page"] = []
+  file_details.chown("sites/oslo/page", 1000, 33)
+  file_details.chmod("sites/oslo/page", 0o040)
+  expect read_oslo(Owners { user: 33, group: 33 }).regions[0].hotels[0].files["page"].mode == 0o440
+  expect read_oslo(Owners { user: 0, group: 33 }).regions[0].hotels[0].files["page"].mode == 0o040
+}
+
 test "a disk that has no attributes has no access lists" {
   Fs.files["sites/oslo/index.html"] = []
   file_details.chmod("sites", 0o750)
