@@ -3,6 +3,8 @@
 // The nine permission bits.
 pub type Mode = Int where 0 <= it <= 0o777
 
+const root = 0
+
 pub data Owners { user: Int, group: Int }
 
 // Who may use one of the sites' files or folders. If it has an access list, the group's bits of
@@ -91,7 +93,10 @@ pub spec fn Person.rights(self, mode: Mode, owners: Owners) -> Int {
 // can. An access list may have given anyone the group's bits.
 pub proof fn nobody_is_locked_out(person: Person, access: Access, tree: Owners, need: Need) {
   require access.missing_from(tree, need) is none
-  require person.user != access.owners.user and person.user != tree.user
+  require person.user != access.owners.user
+
+  // Root needs no permission, and the tree's owner can enter all of its folders.
+  require person.user != root and (person.user != tree.user or need is :reading)
 
   claim if person.rights(access.mode, access.owners) & need.others_bit != 0
       or (access.has_list and access.mode & (need.group_bit | need.others_bit) != 0) {
