@@ -51,6 +51,8 @@
 - A property's own copy has its file's permissions, as README.md counts them for the tree's group,
   whatever the umask is. But the group or the others get none if they couldn't enter every folder on
   the way to the file, from SITES down. So a 644 file in a 700 folder becomes 600.
+- Whoever builds can read its copy of another user's file, even if that user couldn't. So 040 becomes
+  440, unless root builds.
 - A shared copy combines those permissions of the files that it's served in place of, and is made
   from the first of them. It gets each permission to read or run that any of them had, so a private
   file stays private unless it's shared with one that wasn't. The group or the others can write it

@@ -44,14 +44,19 @@ pub fn Access.missing_from(self, tree: Owners, need: Need) -> Reliance? {
 
 // Returns the mode that stands for this one in a tree with these owners.
 pub fn Access.mode_in(self, tree: Owners) -> Mode {
-  claim result & 0o707 == @mode & 0o707
+  claim result & 0o307 == @mode & 0o307
 
   // What was another group's gives the tree's group exactly what it gave the others.
   claim (result >> 3) & 0o7
     == (if @owners.group == tree.group and not @has_list { @mode >> 3 } else { @mode }) & 0o7
 
-  if @owners.group == tree.group and not @has_list { return @mode }
-  (@mode & 0o707) | ((@mode & 0o007) << 3)
+  // Whoever builds may have read it through its group or as one of the others, and now owns it.
+  claim result & 0o400 == if [root, @owners.user].has(tree.user) { @mode & 0o400 } else { 0o400 }
+
+  var mode = @mode
+  if @owners.group != tree.group or @has_list { mode = (mode & 0o707) | ((mode & 0o007) << 3) }
+  if @owners.user != tree.user and tree.user != root { mode |= 0o400 }
+  mode
 }
 
 // Returns the part of `mode` that people can use on something in a folder. The new tree doesn't
