@@ -96,3 +96,12 @@ make_sites
 for file in $(find sites -type f); do set_list "$file" access 6 6 4 6 4; done
 build root plain
 expect_tree plain 644 root
+
+# A default list on the folder above --out takes the place of the umask.
+for rights in '7 5 5 5 0' '7 7 7 7 7'; do
+  make_sites
+  set_list servers default $rights
+  build root servers
+  expect_tree servers 644 www-data
+  [ -z "$(find servers/new -type d ! -perm 2755)" ] || { ls -lR servers; exit 1; }
+done

@@ -1,10 +1,10 @@
 #!/bin/sh
-# Copies keep their permissions whatever the umask is, and a shared copy locks nobody out.
+# The tree's permissions don't depend on the umask, and a shared copy locks nobody out.
 set -eu
 umask 022
 
 same_modes='400 444 555 600 640 644 664 666 700 755'
-printf 'property,region\na,north\nb,north\n' > hotels.csv
+printf 'property,region\na,north\nb,north\nc,south\nd,south\ne,south\nf,south\n' > hotels.csv
 for hotel in a b; do
   mkdir -p sites/$hotel
   echo Welcome > sites/$hotel/index.html
@@ -17,7 +17,8 @@ for hotel in a b; do
     chmod $mode sites/$hotel/*-$mode
   done
 done
-mkdir -p sites/a/staff/rota
+mkdir -p sites/c sites/d sites/e sites/f sites/a/staff/rota
+for hotel in c d e; do echo Spa > sites/$hotel/spa.html; done
 echo Ann > sites/a/staff/rota/monday
 chmod 700 sites/a/staff
 chmod 600 sites/a/index.html sites/a/key.pem
@@ -29,12 +30,12 @@ expect_mode() {
   [ -n "$(find "$2" -prune -perm "$1")" ] || { echo "expected mode $1: $(ls -ld "$2")"; exit 1; }
 }
 
-# check_build UMASK FOLDER_MODE
+# check_build UMASK
 check_build() {
   rm -rf new
   (umask "$1" && "$PROGRAM" sites --hotels hotels.csv --out new > /dev/null)
-  expect_mode "$2" new
-  expect_mode "$2" new/properties/a/files/staff
+  for folder in $(find new -type d); do expect_mode 755 "$folder"; done
+  expect_mode 644 new/properties/f/hidden/spa.html
   expect_mode 644 new/regions/north/files/index.html
   expect_mode 644 new/regions/north/files/terms.html
   expect_mode 755 new/regions/north/files/login.cgi
@@ -47,6 +48,6 @@ check_build() {
   done
 }
 
-check_build 022 755
-check_build 077 700
-check_build 002 775
+check_build 022
+check_build 077
+check_build 002
