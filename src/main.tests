@@ -8,6 +8,7 @@ import server/scenarios {
 import unix { Process }
 import ./described { Tree }
 import ./people { Label, Person, Right, label_of, root, set_label, staff, www_data }
+import ./permissions { Mode }
 import ./samples { SampleChain, SamplePath }
 
 const command = "sites --hotels hotels.csv"
@@ -487,8 +488,21 @@ fn check_rights(chain: Chain, group: Int) {
   }
 }
 
-test "a build keeps people's rights, whoever owns the sites, or is refused for cause" (seed: u64)
-    with scenarios {
+// The tree's own folders and markers are open to all, and only its owner can change them.
+fn check_folders_and_markers(group: Int) {
+  for entry in people.entries("new") {
+    if entry.is_folder {
+      expect label_of(entry.path) == Label { mode: 0o755, group }
+    } else if entry.name.contains("/hidden/") {
+      expect label_of(entry.path) == Label { mode: 0o644, group }
+    }
+  }
+}
+
+test "a build keeps people's rights, whatever the owners and umask, or is refused for cause" (
+  seed: u64,
+  umask: Mode,
+) with scenarios {
   set_time_limit(120s)
   chain = samples.busy_chain(seed)
   group = if seed % 2 == 0 { root } else { www_data }
@@ -497,9 +511,11 @@ test "a build keeps people's rights, whoever owns the sites, or is refused for c
     people.draw_labels(seed, group)
     reasons = people.reasons_to_refuse(group)
     names = io.list_names(".")
+    main_host().edit_disk(disk => { disk.default_umask = umask })
     built = build_with_group(group)
     if built.exit_code == 0 {
       check_rights(chain, group)
+      check_folders_and_markers(group)
       expect reasons.is_empty()
     } else {
       expect built.exit_code == 1 and built.stdout == "" and io.list_names(".") == names
