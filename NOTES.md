@@ -1,9 +1,11 @@
 # Notes
 
 ## Open questions about the spec
-- **Should folders keep their permissions?** Here they follow the umask. So with 077 the server can't
-  enter the tree, and with 002 the group can replace any file, even a read-only one. The names in a
-  private folder can be listed, and sites that only a folder above SITES kept private become public.
+- **Should a default access list on the folder above `--out` apply to the tree?** Here everything
+  inherits it, as any new file would, and nothing warns. The permissions are still the usual ones,
+  though the top folder may only get its 755 just after the tree appears. But the list's own entries
+  apply too, so it can let another group read the 640 copies, or shut the tree's group out, against
+  rule 7. Refusing such a folder, or clearing the list, would break builds that count on it.
 - **What does the server take for a hiding marker?** The spec doesn't say. Here each layer has its
   copies in `files/PATH`, and its markers, which are empty files, in `hidden/PATH`. That way no file
   name is reserved. A marker hides one path, and not a folder.
@@ -25,6 +27,8 @@
    nothing.
 5. The new tree appears whole or not at all, and is the one that the preview showed.
 6. A build that succeeds gives the tree's group no right to a file that only another group had.
+7. Whoever could read a file through the tree's group, or as one of the others, can read its copy,
+   whatever the umask is.
 
 ## Other rules that a user would notice
 - A copy or a marker goes in a shared layer only if that makes the count smaller. So a file that
@@ -46,8 +50,8 @@
 - An access list is a POSIX one. A folder's default list doesn't count, since it doesn't say who may
   enter. If several files or folders stand in the way of a build, the first that's met is named.
 - Empty folders, owners, groups, times, access lists and the set-ID and sticky bits aren't carried
-  over. Nor are folders' permissions: new folders and markers follow the umask, so the names in a
-  private folder can be listed.
+  over. Nor are folders' permissions: every new folder is 755, so the names in a private folder can
+  be listed. In a set-group-ID folder, the new ones are set-group-ID too.
 - A property's own copy has its file's permissions, as README.md counts them for the tree's group,
   whatever the umask is. But the group or the others get none if they couldn't enter every folder on
   the way to the file, from SITES down. So a 644 file in a 700 folder becomes 600.

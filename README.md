@@ -49,9 +49,10 @@ chain of 9,000 hotels, with 580,000 files and 1 GB, took about 20 seconds and 12
 many small regions are slower: 900 regions with 20 files of their own each add about 6 seconds.
 
 ## Building as the server's group
-Copies keep their permission bits, but the whole tree has one owner, who is whoever builds it, and
-one group. That's the group of the folder above `--out` if it's set-group-ID, and otherwise the one
-that you run with. So if the sites are root:www-data, with 750 folders and 640 files, run this as root:
+Whatever the umask is, every folder is 755, every marker is 644, and copies keep their permission
+bits. But the whole tree has one owner, who is whoever builds it, and one group. That's the group of
+the folder above `--out` if it's set-group-ID, and otherwise the one that you run with. So if the
+sites are root:www-data, with 750 folders and 640 files, run this as root:
 
     sg www-data -c 'tmp/main sites --hotels hotels.csv --out layers'
 
@@ -72,7 +73,7 @@ These limits remain:
 - A server that reads a 640 file as its owner isn't noticed, and may be locked out.
 - Sites that rely on several groups or owners can't be built.
 - Folders above SITES aren't looked at, so sites that only such a folder kept private become public.
-- New folders follow the umask.
+- The tree inherits any default access list of the folder above `--out`, which isn't checked.
 
 ## Serving the new tree
 For a request for PATH, the server tries the layers `properties/PROPERTY`, `regions/REGION` and

@@ -4,12 +4,15 @@ import file_trees
 import io
 import sha256 { Sha256 }
 import system { EntryMetadata }
-import unix { FileInfo, Process }
+import unix { FileInfo, Process, ProcessControl }
 import ./chain { Chain, Content }
 import ./layers { Copy, Plan }
 import ./permissions { Owners }
 import ./problem { Problem }
 import ./sites
+
+const folder_mode = 0o755
+const marker_mode = 0o644
 
 // The library's limits are meant for archives from strangers, and a chain's size is up to its
 // owner.
@@ -19,7 +22,7 @@ const tree_options = system.TreeOptions {
   max_name_bytes: Size.largest(),
   max_depth: Size.largest(),
   allow_control_chars: true,
-  mode: 0o666,
+  mode: 0o644,  // This keeps the top folder to 755, even if a default access list allows more.
   allow_executable: true,
 }
 
@@ -95,9 +98,27 @@ fn Source.add_piece(edit self, edit bytes: List<u8>) -> Bool {
   false
 }
 
+// A default access list on the folder above overrides the umask, and may have closed the top one.
+fn open_up(out: Path) {
+  top = io.Folder.open_to_edit(out)
+  mode = file_details.metadata_of(top).mode
+  if mode & folder_mode == folder_mode { return }
+
+  // Whoever can write beside the tree may have put a private folder, or a link to one, in its
+  // place.
+  if top.list_names() != ["chain", "properties", "regions"] {
+    fail Problem { message: "{out} changed during the run" }
+  }
+
+  file_details.set_metadata(top, mode: mode | folder_mode)
+  top.sync()
+}
+
 // The folder `out` appears whole or not at all. The simpler `save_tree_with` won't do, since it
 // can't give a file an exact mode.
 pub fn build(plan: Plan, chain: Chain, sites_folder: io.Folder, out: Path) {
+  // The top folder is the one thing that the library takes no mode for.
+  _ = ProcessControl.umask(0o777 - folder_mode)
   jobs = jobs_for(plan)
   var done = 0, copying: Source? = none
   keep = file_trees.Preserve { times: false, modes: true }
@@ -110,8 +131,8 @@ pub fn build(plan: Plan, chain: Chain, sites_folder: io.Folder, out: Path) {
     job = jobs.get(done) else return :done
     done += 1
     match job {
-      :folder(name) => :folder(name, EntryMetadata {})
-      :marker(name) => :file(name, EntryMetadata {})
+      :folder(name) => :folder(name, EntryMetadata { mode: folder_mode })
+      :marker(name) => :file(name, EntryMetadata { mode: marker_mode })
       :file(name, path, file) => {
         copying = Source {
           file: sites_folder.open("{file.source}/{path}"),
@@ -122,4 +143,6 @@ pub fn build(plan: Plan, chain: Chain, sites_folder: io.Folder, out: Path) {
       }
     }
   })
+
+  open_up(out)
 }

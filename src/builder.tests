@@ -1,11 +1,12 @@
 import file_details
-import system { FakeDisk }
+import system { Disks, FakeDisk }
 import unix { FakeProcess }
 import ./hierarchy
 import ./permissions { Mode }
 import ./planner
 
-with Fs, Disk, FileInfo, FileControl = FakeDisk.new(), Process = FakeProcess.new()
+with Fs, Disk, Disks, FileInfo, FileControl = FakeDisk.new(),
+  Process, ProcessControl = FakeProcess.new()
 
 // Plans two hotels with the same page, and builds after `meanwhile`. The copy is made from bergen.
 fn build_page<E>(page: [u8], meanwhile: fn() fails E) {
@@ -55,4 +56,12 @@ test "a copy gets any mode that the plan gives it" {
   build(planner.make_plan(chain), chain, folder, "out")
   expect file_details.metadata("out/properties/oslo/files/key", false).map(it => it.mode & 0o7777)
     == mode
+}
+
+test "a private folder that has taken the tree's place isn't opened up" {
+  Fs.files["private/key"] = [1]
+  file_details.chmod("private", 0o700)
+  file_details.make_symlink("private", "out")
+  expect open_up("out") fails Problem { message: "out changed during the run" }
+  expect file_details.metadata("private", false)?.mode == 0o700
 }
