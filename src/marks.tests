@@ -1,3 +1,4 @@
+import random
 import ./problem { Problem }
 import ./samples { Change, SampleChain, SamplePath, SampleRegion }
 
@@ -139,5 +140,41 @@ test "the rows mark just the files that they name" (rows: Rows, seed: u64) {
   } else {
     apply(marks, edit chain)
     expect chain == expected
+  }
+}
+
+// Returns a file's or a folder's name, which often starts or ends with white space, or is just
+// that.
+fn draw_name(edit rng: random.Rng) -> Text {
+  pads: List<Text> = ["", "", "", "", " ", " ", "  ", "\t", "\r\n"]
+  name = "{pads[rng.below(pads.size)]}a{pads[rng.below(pads.size)]}"
+  if rng.below(8) == 0 { " " } else { name }
+}
+
+fn draw_path(edit rng: random.Rng) -> Text {
+  List.filled_by(1 + rng.below(2), _ => draw_name(edit rng)).join("/")
+}
+
+fn is_named(file: Str, written: Str) -> Bool {
+  names = written.trim_suffix("/").split('/').list()
+  file.split('/').list().first_items(names.size) == names
+}
+
+test "a row marks what it names as written or trimmed, whatever its white space" (seed: u64) {
+  var rng = random.new(seed)
+  paths = List.filled_by(8, _ => draw_path(edit rng))
+  files = Map.of(paths, path => (path, SiteFile { version: 0 }))
+  hotels = [Hotel { name: "oslo", files }]
+  var chain = Chain { regions: [Region { name: "north", hotels }], contents: [] }
+
+  written = each(paths[0], draw_path(edit rng)) + each("", "/", "/ ")
+  cell = if written.has('\n') or each(false, true) { "\"{written}\"" } else { written }
+  marks = parse("property,path\n oslo ,{cell}{each("", "\n", "\r\n")}")
+  named = files.keys().filter(path => is_named(path, written) or is_named(path, written.trim()))
+  if named.is_empty() {
+    expect apply(marks, edit chain) fails Problem { .. }
+  } else {
+    apply(marks, edit chain)
+    expect marked_files(chain) == named.map(path => "oslo {path}")
   }
 }
