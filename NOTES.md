@@ -22,7 +22,7 @@
 1. Every hotel serves exactly the paths and bytes that it did before: nothing lost, changed or added.
 2. For each path, no other arrangement that keeps these rules has fewer copies and markers.
 3. A file that's marked as one property's stays in that property's folder, and is never raised to
-   its region or the chain.
+   its region or the chain. That includes any file that a row names exactly, spaces and all.
 4. The original sites are never changed, nor is anything else that was there. A preview writes
    nothing.
 5. The new tree appears whole or not at all, and is the one that the preview showed.
@@ -38,14 +38,14 @@
   versions count in that. The order of the rows in the lists doesn't matter.
 - Every hotel has a region. A name has to be usable as one folder's name, and case matters.
 - An option that's given twice is refused, so all the marks go in one list.
-- Both lists need their header. Cells are trimmed, and blank rows and other columns are ignored. A
-  list is refused if two columns have one of the names that it needs, or if a row has more or fewer
-  cells than the header.
+- Both lists need their header. Cells other than paths are trimmed, and blank rows and other columns
+  are ignored. A list is refused if two columns have one of the names that it needs, or if a row has
+  more or fewer cells than the header.
 - A hotel that's listed twice, or has no folder, is refused. So is a folder among the sites that
   isn't listed, unless its name starts with a dot. Loose files there are ignored, but a link counts
   as an unlisted folder, and a hotel's own folder can't be one.
-- A mark that matches no file is refused, since it may be a typing mistake. A file whose path
-  starts or ends with a space can't be marked by that path, since even a quoted cell is trimmed.
+- A mark that matches no file, either as written or trimmed, is refused, since it may be a typing
+  mistake. The message shows it trimmed.
 - Every file in a site counts, dot files too. A link, a pipe or a device in a site is refused.
 - An access list is a POSIX one. A folder's default list doesn't count, since it doesn't say who may
   enter. If several files or folders stand in the way of a build, the first that's met is named.

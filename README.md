@@ -42,7 +42,8 @@ To build that tree after the preview, add `--out` and a folder that doesn't exis
 - `--hotels` is a CSV file with the columns `property` and `region`.
 - `--marks` is optional, and lists the files that belong to one property, in a CSV file with the
   columns `property` and `path`. A path names a file, or a folder for all the files below it, and
-  has no wildcards. The property `*` means each hotel that has the path.
+  has no wildcards. Quoted or not, it covers both what it names as it's written, spaces and all, and
+  what it names once it's trimmed. The property `*` means each hotel that has the path.
 
 It exits with 0 on success, 1 if it couldn't do the job, and 2 for a wrong command line. A made-up
 chain of 9,000 hotels, with 580,000 files and 1 GB, took about 20 seconds and 120 MB. Very
@@ -96,9 +97,10 @@ printed or written. src/rules.stet has their exact words.
 - Working out the plan doesn't panic, unless memory runs out. The audit below accepts exactly the
   plans that keep the first two rules, and so accepts this one if no two hotels have the same name.
 
-**Proved of the marks,** once their list has been read: a mark covers the file that it names, or every
-file at any depth in the folder that it names, in its hotel or with `*` in all of them. No other file
-gets marked, nothing else changes, and the marks are refused exactly when one of them covers no file.
+**Proved of the marks,** once their list has been read: a mark covers the file that its path names,
+as written or once trimmed, or every file at any depth in such a folder, in its hotel or with `*` in
+all of them. No other file gets marked, nothing else changes, and the marks are refused exactly when
+one of them covers no file.
 
 **Proved of permissions,** one step at a time: a folder that the group or the others can't enter takes
 away all their permissions and no one else's, and two files' permissions combine as NOTES.md says.

@@ -13,7 +13,9 @@ fn is_folder_name(name: Str) -> Bool {
 // can't change the plan.
 pub fn parse(text: Str) -> List<Region> {
   var seen = Set<Text>(), members = Map<Text, List<Text>>()
-  sheet.each_row(text, "property", "region", (property, region, line) => {
+  sheet.each_row(text, "property", "region", (property_cell, region_cell, line) => {
+    property = property_cell.trim()
+    region = region_cell.trim()
     for name in [property, region] {
       if not is_folder_name(name) {
         fail problem.on_line(line, "\"{name}\" can't be the name of a folder")

@@ -1,5 +1,5 @@
 test "hotels are grouped by region and sorted, whatever other columns there are" {
-  expect parse("region,rooms,property\r\nsouth,80,rome\r\nnorth,9, oslo \r\nnorth,40,bergen\r\n")
+  expect parse("region,rooms,property\r\nsouth,80,rome\r\n north ,9, oslo \r\nnorth,40,bergen\r\n")
     == [
       Region { name: "north", properties: ["bergen", "oslo"] },
       Region { name: "south", properties: ["rome"] },

@@ -5,22 +5,27 @@ import ./sheet
 
 const every_property = "*"
 
-// `path` names a file, or a folder and so all the files below it.
+// `path` is as it was written, and names a file, or a folder and so all the files below it.
 pub data Mark { property: Text, path: Text, line: Int }
 
 pub fn parse(text: Str) -> List<Mark> {
   var marks = List<Mark>()
   sheet.each_row(text, "property", "path", (property, path, line) => {
-    marks.push(Mark { property, path: path.trim_suffix("/"), line })
+    marks.push(Mark { property: property.trim(), path, line })
   })
 
   marks
 }
 
-// The mark is for this hotel, and names the file or a folder at any height above it.
+// `named` is the file's path, or that of a folder at any height above it.
+pub spec fn is_within(path: Str, named: Str) -> Bool {
+  path == named or (named.bytes + ['/']).is_prefix_of(path.bytes)
+}
+
+// The mark is for this hotel, and covers the file either as it's written or once it's trimmed.
 pub spec fn Mark.names(self, hotel: Str, path: Str) -> Bool {
   (@property == "*" or @property == hotel)
-    and (path == @path or (@path.bytes + ['/']).is_prefix_of(path.bytes))
+    and (is_within(path, @path.trim_suffix("/")) or is_within(path, @path.trim().trim_suffix("/")))
 }
 
 pub spec fn Mark.names_a_file(self, chain: Chain) -> Bool {
@@ -53,17 +58,23 @@ pub spec fn is_chain_marked(after: Chain, before: Chain, marks: [Mark]) -> Bool 
     and every at, region in before.regions { is_region_marked(after.regions[at], region, marks) }
 }
 
-// A mark without its line. There may be as many marks as files, so each file looks up the few keys
+// One reading of a mark. There may be as many marks as files, so each file looks up the few keys
 // that could name it.
 data Key { property: Text, path: Text }
 
-fn Mark.key(self) -> Key { Key { property: @property, path: @path } }
+fn Mark.exact_key(self) -> Key { Key { property: @property, path: @path.trim_suffix("/") } }
+
+fn Mark.trimmed_key(self) -> Key {
+  Key { property: @property, path: @path.trim().trim_suffix("/") }
+}
+
+fn Mark.is_among(self, keys: Set<Key>) -> Bool {
+  keys.has(@exact_key()) or keys.has(@trimmed_key())
+}
 
 // Returns the path, and each folder above it.
 fn paths_covering(path: Str) -> List<Text> {
-  claim every other: Text {
-    result.has(other) == (path == other or (other.bytes + ['/']).is_prefix_of(path.bytes))
-  }
+  claim every other: Text { result.has(other) == is_within(path, other) }
 
   var paths: List<Text> = [path]
   for at, byte in path.bytes {
@@ -73,14 +84,22 @@ fn paths_covering(path: Str) -> List<Text> {
   paths
 }
 
+// Returns each key that covers the file.
 fn keys_for(hotel: Str, path: Str) -> List<Key> {
-  [Key { property: hotel, path }, Key { property: every_property, path }]
+  claim every key: Key {
+    result.has(key)
+      == ((key.property == "*" or key.property == hotel) and is_within(path, key.path))
+  }
+
+  paths_covering(path).flat_map(covering => {
+    [hotel, every_property].map(property => Key { property, path: covering })
+  })
 }
 
 // `used` has the keys that have covered a file so far.
 type Index { marks: [Mark], listed: Set<Key>, used: Set<Key> = Set() }
   claim every key: Key {
-    @listed.has(key) == any mark in @marks { mark.key() == key }
+    @listed.has(key) == any mark in @marks { mark.exact_key() == key or mark.trimmed_key() == key }
   }
 
 // Returns whether any mark covers the file.
@@ -88,12 +107,19 @@ fn Index.look_up(edit self, hotel: Str, path: Str) -> Bool {
   claim @marks == old @marks
   claim result == any mark in @marks { mark.names(hotel, path) }
   claim every mark in @marks {
-    @used.has(mark.key()) == ((old @used).has(mark.key()) or mark.names(hotel, path))
+    mark.is_among(@used) == (mark.is_among(old @used) or mark.names(hotel, path))
   }
 
-  keys = paths_covering(path).flat_map(covering => keys_for(hotel, covering))
-  prove every mark in @marks { keys.has(mark.key()) == mark.names(hotel, path) }
+  keys = keys_for(hotel, path)
   found = keys.filter(key => @listed.has(key))
+  prove every mark in @marks {
+    @listed.has(mark.exact_key()) and @listed.has(mark.trimmed_key())
+  }
+
+  prove every mark in @marks {
+    (found.has(mark.exact_key()) or found.has(mark.trimmed_key())) == mark.names(hotel, path)
+  }
+
   @used.extend(found)
   not found.is_empty()
 }
@@ -102,8 +128,8 @@ fn Index.apply_to_site(edit self, edit hotel: Hotel) {
   claim @marks == old @marks
   claim is_site_marked(hotel, old hotel, @marks)
   claim every mark in @marks {
-    @used.has(mark.key())
-      == ((old @used).has(mark.key())
+    mark.is_among(@used)
+      == (mark.is_among(old @used)
         or any path, _ in (old hotel).files { mark.names(hotel.name, path) })
   }
 
@@ -116,8 +142,8 @@ fn Index.apply_to_region(edit self, edit region: Region) {
   claim @marks == old @marks
   claim is_region_marked(region, old region, @marks)
   claim every mark in @marks {
-    @used.has(mark.key())
-      == ((old @used).has(mark.key()) or any hotel in (old region).hotels {
+    mark.is_among(@used)
+      == (mark.is_among(old @used) or any hotel in (old region).hotels {
         any path, _ in hotel.files { mark.names(hotel.name, path) }
       })
   }
@@ -128,7 +154,7 @@ fn Index.apply_to_region(edit self, edit region: Region) {
 fn Index.apply_to_chain(edit self, edit chain: Chain) {
   claim is_chain_marked(chain, old chain, old @marks)
   claim every mark in old @marks {
-    @used.has(mark.key()) == ((old @used).has(mark.key()) or mark.names_a_file(old chain))
+    mark.is_among(@used) == (mark.is_among(old @used) or mark.names_a_file(old chain))
   }
 
   for edit region in chain.regions { @apply_to_region(edit region) }
@@ -141,11 +167,13 @@ pub fn apply(marks: [Mark], edit chain: Chain) {
   claim if succeeds { is_chain_marked(chain, old chain, marks) }
   claim succeeds == every mark in marks { mark.names_a_file(old chain) }
 
-  var index = Index { marks, listed: Set.of(marks.map(mark => mark.key())) }
+  keys = marks.map(mark => mark.exact_key()) + marks.map(mark => mark.trimmed_key())
+  var index = Index { marks, listed: Set.of(keys) }
   index.apply_to_chain(edit chain)
   for mark in marks {
-    if not index.used.has(mark.key()) {
-      fail problem.on_line(mark.line, "\"{mark.path}\" matches no file of \"{mark.property}\"")
+    if not mark.is_among(index.used) {
+      path = mark.trimmed_key().path
+      fail problem.on_line(mark.line, "\"{path}\" matches no file of \"{mark.property}\"")
     }
   }
 }

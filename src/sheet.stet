@@ -11,8 +11,8 @@ fn next_filled(edit rows: csv.Reader) -> Bool {
   false
 }
 
-// Calls `visit` with each row's trimmed cells in the two named columns, and its line number. Blank
-// rows and other columns are ignored.
+// Calls `visit` with each row's cells in the two named columns, as they're written, and its line
+// number. Blank rows and other columns are ignored.
 pub fn each_row<E>(text: Str, first: Str, second: Str, visit: fn(Str, Str, Int) fails E) {
   // `named_reader` won't do, since it judges names before they're trimmed, and blank rows too.
   var rows = csv.reader(text, ',')
@@ -33,6 +33,6 @@ pub fn each_row<E>(text: Str, first: Str, second: Str, visit: fn(Str, Str, Int) 
       fail csv.ParseError { line: rows.line, kind: :wrong_cell_count }
     }
 
-    visit(rows.row[first_column].trim(), rows.row[second_column].trim(), rows.line)
+    visit(rows.row[first_column], rows.row[second_column], rows.line)
   }
 }

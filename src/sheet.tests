@@ -36,7 +36,7 @@ test "a list is read whole or refused, whatever blank rows and other columns it 
     if rng.below(2) == 0 { lines.push(draw_blank_row(edit rng)) }
     line = lines.size + 1
     lines.push(filled_row(line, names.size))
-    expected.push("{line} {line}:{property} {line}:{path}")
+    expected.push("{line}  {line}:{property}   {line}:{path} ")
   }
 
   if ["property", "path"].any(wanted => names.count(name => name == wanted) > 1) {
