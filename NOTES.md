@@ -6,21 +6,11 @@
   though the top folder may only get its 755 just after the tree appears. But the list's own entries
   apply too, so it can let another group read the 640 copies, or shut the tree's group out, against
   rule 7. Refusing such a folder, or clearing the list, would break builds that count on it.
-- **What does the server take for a hiding marker?** The spec doesn't say. Here each layer has its
-  copies in `files/PATH`, and its markers, which are empty files, in `hidden/PATH`. That way no file
-  name is reserved. A marker hides one path, and not a folder.
-- **Does a mark cover the file or its bytes?** Here it covers the file. If one hotel's marked file
-  has the same bytes as other hotels' unmarked files, those may still be shared, and the marked one
-  stays in its property's folder as well. Bytes that only marked files hold are never shared.
-- **Is "fewest" a count or a size?** Here it's a count, in which a copy and a marker are one each.
-- **What permissions should one copy have, if the hotels' files differed?** The spec is silent on
-  permissions. Here sharing takes away no permission to read or run, so 600 and 644 give 644, and a
-  file that one hotel's server couldn't read may now be served. Mark a file to keep its own. And one
-  hotel's loose file can't open the others' page to changes, so 666 and 644 give 644.
 
 ## Rules that must always hold
 1. Every hotel serves exactly the paths and bytes that it did before: nothing lost, changed or added.
-2. For each path, no other arrangement that keeps these rules has fewer copies and markers.
+2. For each path, no other arrangement that keeps these rules has fewer copies and markers. That's a
+   count, in which each is one, whatever its size.
 3. A file that's marked as one property's stays in that property's folder, and is never raised to
    its region or the chain. That includes any file that a row names exactly, spaces and all.
 4. The original sites are never changed, nor is anything else that was there. A preview writes
@@ -31,6 +21,10 @@
    whatever the umask is.
 
 ## Other rules that a user would notice
+- Each layer has its copies in `files/PATH`, and its markers, which are empty files, in `hidden/PATH`.
+  That way no file name is reserved. A marker hides one path, and not a folder.
+- A mark covers a file, and not its bytes. If other hotels' unmarked files have the same bytes, those
+  may still be shared, and the marked one stays in its property's folder as well.
 - A copy or a marker goes in a shared layer only if that makes the count smaller. So a file that
   just one region has stays in that region, and with one region the chain's layer is empty.
 - Of equally good entries, a marker comes before a copy, and then the version of the hotel that's
@@ -47,8 +41,8 @@
 - A mark that matches no file, either as written or trimmed, is refused, since it may be a typing
   mistake. The message shows it trimmed.
 - Every file in a site counts, dot files too. A link, a pipe or a device in a site is refused.
-- An access list is a POSIX one. A folder's default list doesn't count, since it doesn't say who may
-  enter. If several files or folders stand in the way of a build, the first that's met is named.
+- An access list is one of Linux's POSIX ones. A folder's default list doesn't count, since it doesn't
+  say who may enter. If several things stand in the way of a build, the first that's met is named.
 - Empty folders, owners, groups, times, access lists and the set-ID and sticky bits aren't carried
   over. Nor are folders' permissions: every new folder is 755, so the names in a private folder can
   be listed. In a set-group-ID folder, the new ones are set-group-ID too.
@@ -60,7 +54,8 @@
 - A shared copy combines those permissions of the files that it's served in place of, and is made
   from the first of them. It gets each permission to read or run that any of them had, so a private
   file stays private unless it's shared with one that wasn't. The group or the others can write it
-  only if they could write all of them.
+  only if they could write all of them. So 600 and 644 give 644, and so do 666 and 644. Mark a file
+  to keep its own.
 - The exceptions are the marked files, and each entry that replaces or hides a copy above it. A
   marked file's line says so if the same bytes are shared from unmarked files.
 - `--out` can't exist yet or be inside the sites, and the folder above it has to exist. All that is
@@ -69,7 +64,7 @@
   read, and stops with nothing built if one that it has to copy has changed since.
 - Nothing is built if the preview can't be printed. If only the last line, `Built`, can't be, the
   run warns and still exits with 0.
-- If the disk fails on the very last sync, the run exits with 1 though the whole tree is there, since
-  a power cut could still lose it.
+- If the disk fails just after the tree appears, the run exits with 1 though the whole tree is there,
+  since a power cut could still lose it, or its top folder may be closed.
 - A killed build leaves a `.partial-tree-of-NAME` folder beside `--out`, which the next build removes.
   A site that holds such a folder can be previewed, but not built.

@@ -75,6 +75,8 @@ These limits remain:
 - Sites that rely on several groups or owners can't be built.
 - Folders above SITES aren't looked at, so sites that only such a folder kept private become public.
 - The tree inherits any default access list of the folder above `--out`, which isn't checked.
+- The tree's owner and group are worked out by Linux's usual rule, so they may be misjudged on a disk
+  that assigns its own, such as one that's mounted with `grpid`.
 
 ## Serving the new tree
 For a request for PATH, the server tries the layers `properties/PROPERTY`, `regions/REGION` and
@@ -102,10 +104,16 @@ as written or once trimmed, or every file at any depth in such a folder, in its 
 all of them. No other file gets marked, nothing else changes, and the marks are refused exactly when
 one of them covers no file.
 
-**Proved of permissions,** one step at a time: a folder that the group or the others can't enter takes
-away all their permissions and no one else's, and two files' permissions combine as NOTES.md says.
-Applying those steps to the right folders and files is only tested, and so is each shared copy's
-result. The proofs are about the bits, and not about which people they apply to.
+**Proved of permissions,** for one file or folder at a time:
+- It stands in the way of a build exactly when the two rules above say so.
+- If it doesn't, whoever could read or enter it, other than as its owner, still has that permission
+  once the tree's owner and group replace its own. Being in the tree's group gives just what it did,
+  or where there's an access list, just what the others had.
+- A folder that the group or the others can't enter takes away all their permissions and no one
+  else's, and two files' permissions combine as NOTES.md says.
+
+Applying those steps to the right folders and files is only tested, and so are each shared copy's
+result, finding access lists, and working out the tree's owner and group.
 
 **Proved of a run:** no file is written without `--out`. The builder is only ever given the planner's
 plan for the chain that was read, and only after that plan's preview has been printed. A run with
@@ -123,6 +131,9 @@ plan for the chain that was read, and only after that plan's preview has been pr
 - The preview and writing the tree. Drawn chains are built on a simulated disk, and then each hotel's
   site, the whole preview and each copy's permissions are compared with the files that were written.
   Scripts also check sites and permissions on a real disk.
+- Who can use the built tree. Chains with drawn owners, groups, modes and umasks are built as root on
+  a simulated disk, and people's rights to each copy are compared with their rights before. A script
+  tries set-group-ID folders and access lists on a real disk, if it's run as root.
 - That no layer needs one name as both a file and a folder. If one did, the build would be refused.
 - That the tree appears whole or not at all after a kill, a power cut or a disk failure.
 - The other rules in NOTES.md, such as how ties are broken.
