@@ -107,8 +107,9 @@ one of them covers no file.
 **Proved of permissions,** for one file or folder at a time:
 - It stands in the way of a build exactly when the two rules above say so.
 - If it doesn't, whoever could read or enter it, other than as its owner, still has that permission
-  once the tree's owner and group replace its own. Being in the tree's group gives just what it did,
-  or where there's an access list, just what the others had.
+  once the tree's owner and group replace its own. That leaves out root, and for a folder, whoever
+  builds. Being in just the tree's group gives what it did before, or where there's an access list,
+  what the others had.
 - A folder that the group or the others can't enter takes away all their permissions and no one
   else's, and two files' permissions combine as NOTES.md says.
 
