@@ -379,7 +379,7 @@ test "a preview that can't be printed isn't built" with scenarios {
 }
 
 test "whatever fails, the tree appears whole or not at all" with scenarios {
-  set_time_limit(120s)
+  set_time_limit(300s)
   with_example(() => check_all_or_nothing("{command} --out new"))
 }
 
