@@ -1,14 +1,14 @@
 # Notes
 
 ## Open questions about the spec
-- **Should a default access list on the folder above `--out` apply to the tree?** Here everything
-  inherits it, as any new file would, and nothing warns. The permissions are still the usual ones,
-  though the top folder may only get its 755 just after the tree appears. But the list's own entries
-  apply too, so it can let another group read the 640 copies, or shut the tree's group out, against
-  rule 7. Refusing such a folder, or clearing the list, would break builds that count on it.
+- **What if a copy that nobody is served can't be read?** It mustn't stop a build, yet the changes
+  have to be exact. Its size settles them, unless some hotel is served a copy of the same size at that
+  path. Then the run goes on, against rule 9: it warns, and shows the copy as dropped, which it may
+  not be. A folder that can't be listed does stop the run, since what's in it may be served.
 
 ## Rules that must always hold
 1. Every hotel serves exactly the paths and bytes that it did before: nothing lost, changed or added.
+   With `--layered`, that's what the old tree and list served it, even if it moves.
 2. For each path, no other arrangement that keeps these rules has fewer copies and markers. That's a
    count, in which each is one, whatever its size.
 3. A file that's marked as one property's stays in that property's folder, and is never raised to
@@ -19,6 +19,8 @@
 6. A build that succeeds gives the tree's group no right to a file that only another group had.
 7. Whoever could read a file through the tree's group, or as one of the others, can read its copy,
    whatever the umask is.
+8. Planning again from a tree that was just built, with its list and marks, shows `No changes`.
+9. The changes shown are exactly the difference between the old tree and the new one.
 
 ## Other rules that a user would notice
 - Each layer has its copies in `files/PATH`, and its markers, which are empty files, in `hidden/PATH`.
@@ -32,7 +34,7 @@
   versions count in that. The order of the rows in the lists doesn't matter.
 - Every hotel has a region. A name has to be usable as one folder's name, and case matters.
 - An option that's given twice is refused, so all the marks go in one list.
-- Both lists need their header. Cells other than paths are trimmed, and blank rows and other columns
+- Every list needs its header. Cells other than paths are trimmed, and blank rows and other columns
   are ignored. A list is refused if two columns have one of the names that it needs, or if a row has
   more or fewer cells than the header.
 - A hotel that's listed twice, or has no folder, is refused. So is a folder among the sites that
@@ -41,8 +43,9 @@
 - A mark that matches no file, either as written or trimmed, is refused, since it may be a typing
   mistake. The message shows it trimmed.
 - Every file in a site counts, dot files too. A link, a pipe or a device in a site is refused.
-- An access list is one of Linux's POSIX ones. A folder's default list doesn't count, since it doesn't
-  say who may enter. If several things stand in the way of a build, the first that's met is named.
+- An access list is one of Linux's POSIX ones. Among the sites, a folder's default list doesn't count,
+  since it doesn't say who may enter. If several things stand in the way of a build, the first that's
+  met is named.
 - Empty folders, owners, groups, times, access lists and the set-ID and sticky bits aren't carried
   over. Nor are folders' permissions: every new folder is 755, so the names in a private folder can
   be listed. In a set-group-ID folder, the new ones are set-group-ID too.
@@ -58,13 +61,26 @@
   to keep its own.
 - The exceptions are the marked files, and each entry that replaces or hides a copy above it. A
   marked file's line says so if the same bytes are shared from unmarked files.
-- `--out` can't exist yet or be inside the sites, and the folder above it has to exist. All that is
-  checked before the preview. Every layer gets a folder, even if it's empty.
+- `--out` can't exist yet or be inside the sites, and the folder above it has to exist and have no
+  default access list. All that is checked before the preview. Every layer gets a folder, even if
+  it's empty.
 - A build plans afresh, and prints its own preview. It uses each file as it was when it was first
   read, and stops with nothing built if one that it has to copy has changed since.
 - Nothing is built if the preview can't be printed. If only the last line, `Built`, can't be, the
   run warns and still exits with 0.
 - If the disk fails just after the tree appears, the run exits with 1 though the whole tree is there,
-  since a power cut could still lose it, or its top folder may be closed.
+  since a power cut could still lose it.
 - A killed build leaves a `.partial-tree-of-NAME` folder beside `--out`, which the next build removes.
   A site that holds such a folder can be previewed, but not built.
+
+With `--layered`:
+- Each hotel's site is what the server gives it today, and the rules above apply to those sites. Ties
+  are broken, and a copy's "from" hotel is chosen, by the new list.
+- A dot name is only ignored outside `files` and `hidden`, and only if it isn't a listed region or
+  property. Nothing below an ignored folder is looked at, and none of it reaches the new tree.
+- An empty folder is out of place wherever a file would be. So is a file named `files` or `hidden`.
+- A name is only both a file and a folder if one hotel is served both. So a marker can settle it, and
+  an empty folder doesn't count.
+- A hotel's file has the permissions of the copy that it's served, and the way to it runs from SITES
+  down through that layer. Those of markers, and of copies that nobody is served, don't matter.
+- `Before:` counts every copy and marker of the old tree, even one that has no effect.
