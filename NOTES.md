@@ -5,6 +5,8 @@
   have to be exact. Its size settles them, unless some hotel is served a copy of the same size at that
   path. Then the run goes on, against rule 9: it warns, and shows the copy as dropped, which it may
   not be. A folder that can't be listed does stop the run, since what's in it may be served.
+- **What if whoever builds can write the folder above `--out`, but not read it?** Then there's no
+  telling whether it has a default access list, so the build is refused, to keep rule 7.
 
 ## Rules that must always hold
 1. Every hotel serves exactly the paths and bytes that it did before: nothing lost, changed or added.
@@ -69,7 +71,7 @@
 - Nothing is built if the preview can't be printed. If only the last line, `Built`, can't be, the
   run warns and still exits with 0.
 - If the disk fails just after the tree appears, the run exits with 1 though the whole tree is there,
-  since a power cut could still lose it.
+  since a power cut could still lose it, or its top folder may be closed.
 - A killed build leaves a `.partial-tree-of-NAME` folder beside `--out`, which the next build removes.
   A site that holds such a folder can be previewed, but not built.
 

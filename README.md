@@ -65,16 +65,17 @@ down, that they can't enter:
 - If its group can read or enter it, that has to be the tree's group, and it can't have an access list.
 - If its group can't either, its owner has to be the tree's owner.
 
-A run without `--out` makes no such check. Where a build goes ahead, a file or folder that's another
-group's, or has an access list, counts as giving the tree's group exactly what it gave the others. So
-a 664 file of staff's becomes 644.
+It's refused in the same way if the folder above `--out` has a default access list, which the tree
+would inherit. Build elsewhere then. A run without `--out` makes none of these checks.
+
+Where a build goes ahead, a file or folder that's another group's, or has an access list, counts as
+giving the tree's group exactly what it gave the others. So a 664 file of staff's becomes 644.
 
 These limits remain:
 - Owners and access lists aren't copied.
 - A server that reads a 640 file as its owner isn't noticed, and may be locked out.
 - Sites that rely on several groups or owners can't be built.
 - Folders above SITES aren't looked at, so sites that only such a folder kept private become public.
-- The tree inherits any default access list of the folder above `--out`, which isn't checked.
 - The tree's owner and group are worked out by Linux's usual rule, so they may be misjudged on a disk
   that assigns its own, such as one that's mounted with `grpid`.
 

@@ -38,7 +38,6 @@ const set_group_id = 0o2000
 
 // Returns the owner and the group that everything in a tree at `out` will get.
 pub fn owners_at(out: Path) -> Owners {
-  // Unlike a path to the folder above, this is within the program's limits.
   above = match FileInfo.open_parent(out, :read) {
     :ok(folder) => file_details.metadata_of(folder)
     :failed(reason) => fail io.error(out, reason)
@@ -46,6 +45,18 @@ pub fn owners_at(out: Path) -> Owners {
 
   group = if above.mode & set_group_id != 0 { above.group } else { Process.group() }
   Owners { user: Process.user(), group }
+}
+
+// The tree would inherit the list, which could let another group in or shut its own out.
+pub fn refuse_default_list(out: Path, above: Path) {
+  // The handle from `open_parent` won't do, since its attributes can't be read.
+  has_list = sites.has_list(io.Folder.open_to_read(above), :default) catch e {
+    fail Problem { message: "can't check the folder above {out} for access lists: {e.unquoted()}" }
+  }
+
+  if has_list {
+    fail Problem { message: "the folder above {out} has a default access list, so build elsewhere" }
+  }
 }
 
 // One thing to create, by its name in the new tree.
@@ -98,7 +109,8 @@ fn Source.add_piece(edit self, edit bytes: List<u8>) -> Bool {
   false
 }
 
-// A default access list on the folder above overrides the umask, and may have closed the top one.
+// An inherited list that wasn't refused, such as one that was added during the run, overrides the
+// umask, and may have closed the top folder.
 fn open_up(out: Path) {
   top = io.Folder.open_to_edit(out)
   mode = file_details.metadata_of(top).mode

@@ -58,10 +58,23 @@ test "a copy gets any mode that the plan gives it" {
     == mode
 }
 
+test "a tree whose top folder came out closed is opened up" {
+  build_page("Welcome", () => {})
+  file_details.chmod("out", 0o2750)
+  open_up("out")
+  expect file_details.metadata("out", false)?.mode == 0o2755
+}
+
 test "a private folder that has taken the tree's place isn't opened up" {
   Fs.files["private/key"] = [1]
   file_details.chmod("private", 0o700)
   file_details.make_symlink("private", "out")
   expect open_up("out") fails Problem { message: "out changed during the run" }
   expect file_details.metadata("private", false)?.mode == 0o700
+}
+
+test "a folder that can be written but not read is refused, since it may have a default list" {
+  io.make_folders("drop")
+  file_details.chmod("drop", 0o333)
+  expect refuse_default_list("drop/out", "drop") fails Problem { .. }
 }

@@ -36,6 +36,10 @@ fn with_text_of<T: Owned, E: Shown>(file: cli.File, use_text: fn(Str) -> T fails
 fn read_chain(options: Options, sites_folder: io.Folder) -> Chain {
   listed = with_text_of(options.hotels, text => hierarchy.parse(text))
   tree = options.out.map(out => builder.owners_at(out.path()))
+  if options.out is some(out) {
+    builder.refuse_default_list(out.path(), "{out.setting().parent_folder()}")
+  }
+
   var chain = sites.read(sites_folder, listed, tree)
   if options.marks is some(file) {
     with_text_of(file, text => marks.apply(marks.parse(text), edit chain))

@@ -27,13 +27,19 @@ fn refuse_unlisted(sites: io.Folder, listed: [hierarchy.Region]) {
   }
 }
 
-// A folder's default list doesn't count, since it says nothing about who may enter.
-fn has_access_list(opened: any file_details.Opened) -> Bool {
+// A folder's default list says nothing about who may enter, but what's made in it inherits the
+// list.
+pub table ListKind | attribute: Str {
+  access           | "system.posix_acl_access"
+  default          | "system.posix_acl_default"
+}
+
+pub fn has_list(opened: any file_details.Opened, kind: ListKind) -> Bool {
   names = file_details.attributes(opened) catch io.Error { reason: :unsupported, .. } {
     return false
   }
 
-  names.any(name => name == "system.posix_acl_access".bytes)
+  names.any(name => name == kind.attribute.bytes)
 }
 
 fn refusal_for(name: Str, missing: Reliance, access: Access, tree: Owners) -> Problem {
@@ -64,7 +70,7 @@ fn Way.on_to(
   mode = found.mode & 0o777
   tree = to_build else return Way { mode: permissions.within(mode, @mode) }
   owners = Owners { user: found.user, group: found.group }
-  access = Access { mode, owners, has_list: has_access_list(opened) }
+  access = Access { mode, owners, has_list: has_list(opened, :access) }
   refusal = access.missing_from(tree, need).map(missing => refusal_for(name, missing, access, tree))
   Way { mode: permissions.within(access.mode_in(tree), @mode), refusal: @refusal else refusal }
 }

@@ -97,11 +97,27 @@ for file in $(find sites -type f); do set_list "$file" access 6 6 4 6 4; done
 build root plain
 expect_tree plain 644 root
 
-# A default list on the folder above --out takes the place of the umask.
+# The tree would inherit a default list on the folder above --out.
 for rights in '7 5 5 5 0' '7 7 7 7 7'; do
   make_sites
   set_list servers default $rights
-  build root servers
-  expect_tree servers 644 www-data
-  [ -z "$(find servers/new -type d ! -perm 2755)" ] || { ls -lR servers; exit 1; }
+  expect_refusal root servers 'the folder above servers/new has a default .* build elsewhere$'
+  "$PROGRAM" sites --hotels hotels.csv > preview
+  grep -q '^After: ' preview
 done
+
+# The folder above is found however --out is spelled.
+ln -s ../servers plain/link
+for out in servers/new/ plain/link/new "$PWD/servers/./new"; do
+  code=0
+  "$PROGRAM" sites --hotels hotels.csv --out "$out" > preview 2> error || code=$?
+  [ $code = 1 ] && grep -q 'build elsewhere$' error || { echo "$out: $(cat error)"; exit 1; }
+done
+
+# It wouldn't inherit that folder's own list, or a default one from higher up.
+make_sites
+mkdir servers/below
+set_list servers default 7 5 0 5 0
+set_list servers/below access 7 5 5 5 0
+build root servers/below
+expect_tree servers/below 644 www-data
