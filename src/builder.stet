@@ -147,7 +147,7 @@ pub fn build(plan: Plan, chain: Chain, sites_folder: io.Folder, out: Path) {
       :marker(name) => :file(name, EntryMetadata { mode: marker_mode })
       :file(name, path, file) => {
         copying = Source {
-          file: sites_folder.open("{file.source}/{path}"),
+          file: sites_folder.open(chain.location(file.source, path)),
           expected: chain.contents[file.version],
         }
 

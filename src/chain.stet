@@ -1,4 +1,5 @@
 // The chain as it is today: a full site for each hotel.
+import ./old_tree { OldTree }
 import ./permissions { Mode }
 import ./votes { Version }
 
@@ -12,8 +13,16 @@ pub data SiteFile { version: Version, mode: Mode = 0o644, is_marked: Bool = fals
 pub data Hotel { name: Text, files: Map<Text, SiteFile> }
 pub data Region { name: Text, hotels: List<Hotel> }
 
-// `contents` is indexed by Version.
-pub data Chain { regions: List<Region>, contents: List<Content> }
+// `contents` is indexed by Version. `layered` is the tree that serves the sites today, unless
+// they're full copies.
+pub data Chain { regions: List<Region>, contents: List<Content>, layered: OldTree? = none }
+
+// Returns the name, within SITES, of the file that the hotel has at `path`.
+pub fn Chain.location(self, hotel: Str, path: Str) -> Text {
+  tree = @layered else return "{hotel}/{path}"
+  id = tree.look_up(hotel, path) else panic("the hotel is served this path")
+  tree.copies[id].name
+}
 
 pub fn Chain.hotel_count(self) -> Int { @regions.sum(region => region.hotels.size) }
 

@@ -1,4 +1,4 @@
-// hoist SITES --hotels FILE [--marks FILE] [--out FOLDER]
+// hoist SITES --hotels FILE [--marks FILE] [--layered FILE] [--out FOLDER]
 //
 // Exits with 1 if it couldn't do the job, and with 2 for a wrong command line.
 import cli
@@ -8,6 +8,7 @@ import system
 import ./builder
 import ./chain { Chain }
 import ./hierarchy
+import ./layered
 import ./marks
 import ./planner
 import ./preview
@@ -15,16 +16,24 @@ import ./problem { Problem }
 import ./sites
 
 // Splits hotels' copied sites into chain, region and property layers. SITES has a folder for each
-// property.
+// property, or with --layered, is a layered tree.
 data Options {
   sites: cli.File,
   hotels: cli.File,  // a CSV file with the columns property and region
   marks: cli.File?,  // a CSV file with the columns property and path, of files not to share
-  out: cli.File?,    // after the preview, build the tree in this new folder
+  // plan again from a layered tree, which the server uses with this list of hotels
+  layered: cli.File?,
+  out: cli.File?,  // after the preview, build the tree in this new folder
 }
+  where layered is none or marks is not none,
+    "--layered needs --marks, since a tree doesn't remember its marks"
 
 Options is cli.Cli {
-  sites as "SITES", hotels as "--hotels FILE", marks as "--marks FILE", out as "--out FOLDER"
+  sites as "SITES",
+  hotels as "--hotels FILE",
+  marks as "--marks FILE",
+  layered as "--layered FILE",
+  out as "--out FOLDER"
 }
 
 // Passes the file's text to `use_text`, and adds the file's name to any mistake that's found in it.
@@ -40,7 +49,12 @@ fn read_chain(options: Options, sites_folder: io.Folder) -> Chain {
     builder.refuse_default_list(out.path(), "{out.setting().parent_folder()}")
   }
 
-  var chain = sites.read(sites_folder, listed, tree)
+  var chain = if options.layered is some(file) {
+    layered.read(sites_folder, with_text_of(file, text => hierarchy.parse(text)), listed, tree)
+  } else {
+    sites.read(sites_folder, listed, tree)
+  }
+
   if options.marks is some(file) {
     with_text_of(file, text => marks.apply(marks.parse(text), edit chain))
   }

@@ -54,6 +54,7 @@ pub spec fn is_region_marked(after: Region, before: Region, marks: [Mark]) -> Bo
 
 pub spec fn is_chain_marked(after: Chain, before: Chain, marks: [Mark]) -> Bool {
   after.contents == before.contents
+    and after.layered == before.layered
     and after.regions.size == before.regions.size
     and every at, region in before.regions { is_region_marked(after.regions[at], region, marks) }
 }

@@ -56,7 +56,7 @@ fn refusal_for(name: Str, missing: Reliance, access: Access, tree: Owners) -> Pr
 
 // The way from SITES to a file or a folder. `mode` is the part of its mode that can be used, and
 // `refusal` is for the first thing on the way that the tree can't stand in for.
-data Way { mode: Mode = 0o777, refusal: Problem? = none }
+pub data Way { mode: Mode = 0o777, refusal: Problem? = none }
 
 // Goes one step further. Nothing is refused unless there's a tree to build.
 fn Way.on_to(
@@ -75,7 +75,7 @@ fn Way.on_to(
   Way { mode: permissions.within(access.mode_in(tree), @mode), refusal: @refusal else refusal }
 }
 
-fn Way.into(self, folder: io.Folder, tree: Owners?) -> Way {
+pub fn Way.into(self, folder: io.Folder, tree: Owners?) -> Way {
   @on_to(folder, folder.name, :entering, tree)
 }
 
@@ -85,7 +85,43 @@ fn folder_above(path: Str) -> Str {
   if name is none { "" } else { folder }
 }
 
-// Gives each content that isn't in `versions` yet the next number.
+// A link may lead somewhere else from another layer, and leaving it out would lose a path.
+pub fn refuse_special(folder: io.Folder, entry: io.Entry) {
+  if entry.stat.kind is not :file | :folder {
+    fail Problem { message: "{folder.name_of(entry.name)} is a link or a special file" }
+  }
+}
+
+// Visits each file below `top`, with the way to the folder that it's in. `way` leads to the folder
+// above `top`.
+pub fn each_file<E>(top: io.Folder, way: Way, tree: Owners?, visit: fn(io.Entry, Way) fails E) {
+  var folders = Map<Text, Way>()
+  folders[""] = way.into(top, tree)
+  for entry in top.walk(enter: _ => true) {
+    refuse_special(top, entry)
+    above = folders.get(folder_above(entry.name)) else panic("a folder comes before what's in it")
+    if entry.stat.kind is :folder {
+      folders[entry.name] = above.into(top.subfolder(entry.name), tree)
+    } else {
+      visit(entry, above)
+    }
+  }
+}
+
+// Gives a content that isn't in `versions` yet the next number.
+pub fn read_file(
+  file: io.File,
+  above: Way,
+  tree: Owners?,
+  edit versions: Map<Content, Version>,
+) -> SiteFile {
+  way = above.on_to(file, file.name, :reading, tree)
+  if way.refusal is some(problem) { fail problem }
+  content = read_content(file)
+  next_version = versions.size
+  SiteFile { version: versions.get_or_insert(content, next_version), mode: way.mode }
+}
+
 fn read_hotel(
   sites: io.Folder,
   name: Str,
@@ -94,30 +130,9 @@ fn read_hotel(
 ) -> Hotel {
   site = sites.subfolder(name)
   var files = Map<Text, SiteFile>()
-  var folders = Map<Text, Way>()
-  folders[""] = Way {}.into(sites, tree).into(site, tree)
-  for entry in site.walk(enter: _ => true) {
-    above = folders.get(folder_above(entry.name)) else panic("a folder comes before what's in it")
-    if entry.stat.kind is :folder {
-      folders[entry.name] = above.into(site.subfolder(entry.name), tree)
-      continue
-    }
-
-    // A link may lead somewhere else from another layer, and leaving it out would lose a path.
-    if entry.stat.kind is not :file {
-      fail Problem { message: "{site.name_of(entry.name)} is a link or a special file" }
-    }
-
-    file = site.open(entry.name)
-    way = above.on_to(file, file.name, :reading, tree)
-    if way.refusal is some(problem) { fail problem }
-    content = read_content(file)
-    next_version = versions.size
-    files[entry.name] = SiteFile {
-      version: versions.get_or_insert(content, next_version),
-      mode: way.mode,
-    }
-  }
+  each_file(site, Way {}.into(sites, tree), tree, (entry, above) => {
+    files[entry.name] = read_file(site.open(entry.name), above, tree, edit versions)
+  })
 
   Hotel { name, files }
 }

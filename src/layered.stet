@@ -1,0 +1,159 @@
+// Reads the hotels' sites from a layered tree, which may have been edited by hand.
+import io
+import ./chain { Chain, Content }
+import ./hierarchy
+import ./old_tree { OldCopy, OldLayer, OldProperty, OldTree }
+import ./permissions { Owners }
+import ./problem { Problem }
+import ./sites { Way }
+import ./votes { Version }
+
+fn hotels_in(listed: [hierarchy.Region]) -> Set<Text> {
+  Set.of(listed.flat_map(region => copy region.properties))
+}
+
+fn refuse_other_hotels(today: Set<Text>, listed: Set<Text>) {
+  for (names, others, option) in [(today, listed, "--layered"), (listed, today, "--hotels")] {
+    if names.difference(others).keys().min() is some(name) {
+      fail Problem { message: "the lists name different hotels: only {option} has {name}" }
+    }
+  }
+}
+
+fn refuse_missing_layers(top: io.Folder, today: [hierarchy.Region]) {
+  var folders: List<Text> = ["chain"]
+  for region in today {
+    folders.push("regions/{region.name}")
+    for name in region.properties { folders.push("properties/{name}") }
+  }
+
+  for folder in folders {
+    if not top.exists(folder) {
+      fail Problem { message: "{top.name_of(folder)} is missing, but every layer needs a folder" }
+    }
+  }
+}
+
+const misplaced = "is outside the layers' files and hidden folders"
+const unlisted = "isn't a layer in the --layered list"
+
+// Returns which of the wanted folders are there. Anything else would be left out of the new tree,
+// so it's refused, unless its name starts with a dot.
+fn folders_in(folder: io.Folder, wanted: Set<Text>, complaint: Str) -> List<Text> {
+  var found = List<Text>()
+  for entry in folder.list() {
+    is_wanted = wanted.has(entry.name)
+    if not is_wanted and entry.name.starts_with(".") { continue }
+    sites.refuse_special(folder, entry)
+    if not is_wanted or entry.stat.kind is not :folder {
+      reason = if is_wanted { "isn't a folder" } else { complaint }
+      fail Problem { message: "{folder.name_of(entry.name)} {reason}" }
+    }
+
+    found.push(entry.name)
+  }
+
+  found
+}
+
+const top_folders: Set<Text> = Set.of(["chain", "regions", "properties"])
+const layer_folders: Set<Text> = Set.of(["files", "hidden"])
+
+// The copies that have been found, and the way to the folder that each is in.
+type Found { copies: List<OldCopy> = [], ways: List<Way> = [] }
+
+// Opens no file. `way` leads to the folder that the layer is in.
+fn Found.list_layer(edit self, top: io.Folder, name: Str, way: Way, to_build: Owners?) -> OldLayer {
+  folder = top.subfolder(name)
+  present = folders_in(folder, layer_folders, misplaced)
+  var layer = OldLayer { folder: name }
+  if present.has("files") {
+    sites.each_file(
+      folder.subfolder("files"),
+      way.into(folder, to_build),
+      to_build,
+      (entry, above) => {
+        path = entry.name
+        layer.copies[path] = @copies.size
+        @copies.push(OldCopy { name: "{name}/files/{path}", path, size: entry.stat.size })
+        @ways.push(above)
+      },
+    )
+  }
+
+  if present.has("hidden") {
+    sites.each_file(folder.subfolder("hidden"), Way {}, none, (entry, _) => {
+      layer.markers.add(entry.name)
+    })
+  }
+
+  layer
+}
+
+// Returns the tree with none of its copies read yet, and the way to each one's folder.
+fn list_tree(top: io.Folder, today: [hierarchy.Region], to_build: Owners?) -> (OldTree, List<Way>) {
+  refuse_missing_layers(top, today)
+  _ = folders_in(top, top_folders, misplaced)
+  regions_folder = top.subfolder("regions")
+  properties_folder = top.subfolder("properties")
+  _ = folders_in(regions_folder, Set.of(today.map(region => copy region.name)), unlisted)
+  _ = folders_in(properties_folder, hotels_in(today), unlisted)
+
+  into_top = Way {}.into(top, to_build)
+  into_regions = into_top.into(regions_folder, to_build)
+  into_properties = into_top.into(properties_folder, to_build)
+  var found = Found {}, regions = Map<Text, OldLayer>(), properties = Map<Text, OldProperty>()
+  chain = found.list_layer(top, "chain", into_top, to_build)
+  for region in today {
+    regions[region.name] = found.list_layer(top, "regions/{region.name}", into_regions, to_build)
+    for name in region.properties {
+      layer = found.list_layer(top, "properties/{name}", into_properties, to_build)
+      properties[name] = OldProperty { region: region.name, layer }
+    }
+  }
+
+  Found { copies, ways } = take found
+  (OldTree { chain, regions, properties, copies }, ways)
+}
+
+// Reads each copy once, however many hotels are served it. Only these can stand in a build's way.
+fn read_served(
+  top: io.Folder,
+  edit tree: OldTree,
+  ways: [Way],
+  to_build: Owners?,
+  edit versions: Map<Content, Version>,
+) {
+  inherited = tree.inherited()
+  for hotel in tree.properties.keys() {
+    served = tree.served_to(hotel, inherited)
+    if old_tree.clash_in(served) is some(clash) {
+      fail Problem {
+        message: "{hotel} is served both {clash.file} and {clash.below}, so one name is a file and a folder",
+      }
+    }
+
+    for _, id in served {
+      edit stored = tree.copies[id]
+      if stored.file is none {
+        stored.file = sites.read_file(top.open(stored.name), ways[id], to_build, edit versions)
+      }
+    }
+  }
+}
+
+// `today` is the list that the server uses with the tree, and `listed` is the new tree's.
+// `to_build` has the owners of the tree that will be built, if one will.
+pub fn read(
+  top: io.Folder,
+  today: [hierarchy.Region],
+  listed: [hierarchy.Region],
+  to_build: Owners?,
+) -> Chain {
+  refuse_other_hotels(hotels_in(today), hotels_in(listed))
+  var (tree, ways) = list_tree(top, today, to_build)
+  var versions = Map<Content, Version>()
+  read_served(top, edit tree, ways, to_build, edit versions)
+  regions = tree.sites(listed)
+  Chain { regions, contents: versions.keys(), layered: tree }
+}

@@ -1,0 +1,199 @@
+// These tests run the real main with --layered, on a simulated machine.
+import file_details
+import server/scenarios { CommandResult, main_host, run_command, write_file }
+import ./main
+import ./people { Label, label_of, set_label, staff }
+
+const command = "tree --layered today.csv --hotels hotels.csv --marks marks.csv"
+
+// The list is given as its rows, such as "oslo,north bergen,north".
+fn write_list(name: Str, rows: Str) {
+  write_file(name, "property,region\n{rows.replace(" ", "\n")}\n")
+}
+
+// Gives every listed layer a folder. There are no marks, and no hotel moves.
+fn with_tree(rows: Str, files: [(Str, Str)], scene: fn()) {
+  scenarios.run(main.main, autostart: false, () => {
+    write_list("today.csv", rows)
+    write_list("hotels.csv", rows)
+    write_file("marks.csv", "property,path\n")
+    io.make_folders("tree/chain")
+    for row in rows.words() {
+      (property, some(region)) = row.cut(',') else panic("a row has two cells")
+      write_file("tree/properties/{property}/.keep", "")
+      write_file("tree/regions/{region}/.keep", "")
+    }
+
+    for (name, text) in files { write_file("tree/{name}", text) }
+    scene()
+  })
+}
+
+fn with_welcome(scene: fn()) {
+  with_tree("bergen,north oslo,north", [("chain/files/index.html", "Welcome\n")], scene)
+}
+
+// Lists the files below a folder, as "name=contents".
+fn files_in(folder: Path) -> List<Text> {
+  files = io.walk(folder, _ => true).filter(entry => entry.stat.kind is :file)
+  files.map(entry => "{entry.name}={io.read_text(entry.path)}").sorted()
+}
+
+fn build() {
+  expect run_command("{command} --out new") is CommandResult { exit_code: 0, .. }
+}
+
+fn expect_no_build(message: Str) {
+  names = io.list_names(".")
+  expect run_command("{command} --out new")
+    == CommandResult { exit_code: 1, stderr: "hoist: {message}\n" }
+  expect io.list_names(".") == names
+}
+
+fn expect_refusal(message: Str) {
+  expect run_command(command) == CommandResult { exit_code: 1, stderr: "hoist: {message}\n" }
+  expect_no_build(message)
+}
+
+test "a tree doesn't remember its marks, so they have to be given" with scenarios {
+  with_welcome(() => {
+    expect run_command("tree --layered hotels.csv --hotels hotels.csv --out new").exit_code == 2
+    expect not io.exists("new")
+  })
+}
+
+test "the lists have to name the same hotels" with scenarios {
+  with_welcome(() => {
+    write_list("hotels.csv", "bergen,north")
+    expect_refusal("the lists name different hotels: only --layered has oslo")
+    write_list("hotels.csv", "bergen,north oslo,north rome,south")
+    expect_refusal("the lists name different hotels: only --hotels has rome")
+    write_list("today.csv", "oslo,north oslo,south")
+    expect_refusal("today.csv: line 3: oslo is listed twice")
+  })
+}
+
+test "every layer needs a folder" with scenarios {
+  (removed, named) = each(
+    ("chain", "chain"),
+    ("regions", "regions/north"),
+    ("regions/north", "regions/north"),
+    ("properties/oslo", "properties/oslo"),
+  )
+  with_welcome(() => {
+    io.Folder.open_to_edit("tree").remove_tree(removed)
+    expect_refusal("tree/{named} is missing, but every layer needs a folder")
+  })
+}
+
+test "anything that's out of place is refused, even an empty folder" with scenarios {
+  (name, complaint) = each(
+    ("README", misplaced),
+    ("chain/Files", misplaced),
+    ("regions/north/img", misplaced),
+    ("properties/oslo/offers.html", misplaced),
+    ("regions/south", unlisted),
+    ("properties/rome", unlisted),
+  )
+  with_welcome(() => {
+    write_list("hotels.csv", "bergen,north oslo,south")
+    tree = io.Folder.open_to_edit("tree")
+    if each(true, false) { tree.make_folders(name) } else { tree.save(name, "Sale\n") }
+    expect_refusal("tree/{name} {complaint}")
+  })
+}
+
+test "a file can't stand in for a layer or one of its folders" with scenarios {
+  name = each("chain", "properties/oslo", "properties/oslo/files", "chain/hidden")
+  with_welcome(() => {
+    io.Folder.open_to_edit("tree").remove_tree(name)
+    write_file("tree/{name}", "")
+    expect_refusal("tree/{name} isn't a folder")
+  })
+}
+
+test "a link is refused, even if nobody is served it" with scenarios {
+  name =
+    each("latest", "properties/oslo", "regions/north/files", "chain/files/.a", "chain/hidden/a")
+  with_welcome(() => {
+    write_file("tree/regions/north/hidden/.a", "")
+    write_file("tree/chain/hidden/b", "")
+    tree = io.Folder.open_to_edit("tree")
+    tree.remove_tree(name)
+    file_details.make_symlink("elsewhere", Path.inside("tree", name) else panic("it's inside"))
+    expect_refusal("tree/{name} is a link or a special file")
+  })
+}
+
+test "a dot name is ignored, unless it's a listed layer or in files or hidden" with scenarios {
+  files = [
+    (".git/HEAD", "main"),
+    ("regions/.old/files/a", "old"),
+    ("chain/.files/a", "draft"),
+    ("chain/files/.b", "hidden"),
+    ("regions/.north/hidden/.b", ""),
+    ("regions/.north/files/.c", "c"),
+    ("properties/.oslo/files/.d/e", "e"),
+  ]
+  with_tree(".oslo,.north", files, () => {
+    file_details.make_symlink("elsewhere", "tree/properties/.latest")
+    file_details.make_symlink("elsewhere", "tree/.git/link")
+    build()
+    expect files_in("new") == ["properties/.oslo/files/.c=c", "properties/.oslo/files/.d/e=e"]
+  })
+}
+
+test "a hotel can't be served one name as both a file and a folder" with scenarios {
+  files = [("chain/files/menu", "Soup\n"), ("properties/oslo/files/menu/wine.html", "Red\n")]
+  with_tree("bergen,north oslo,north", files, () => {
+    expect_refusal(
+      "oslo is served both menu and menu/wine.html, so one name is a file and a folder"
+    )
+
+    write_file("tree/properties/oslo/hidden/menu", "")
+    io.make_folders("tree/properties/bergen/files/menu")
+    io.make_folders("tree/properties/bergen/hidden/menu")
+    build()
+    expect files_in("new")
+      == ["properties/bergen/files/menu=Soup\n", "properties/oslo/files/menu/wine.html=Red\n"]
+  })
+}
+
+test "a copy is as private as the way to it, from SITES down through its layer" with scenarios {
+  files = [
+    ("chain/files/a/1", ""),
+    ("regions/north/files/a/2", ""),
+    ("properties/oslo/files/a/3", ""),
+  ]
+  with_tree("oslo,north", files, () => {
+    folders = people.entries("tree").filter(entry => entry.is_folder)
+    closed = folders[each(0..folders.size)]
+    set_label(closed.path, Label { mode: 0o700 })
+    build()
+    built = people.labels("new")
+    for (name, _) in files {
+      expected = if "tree/{name}".starts_with("{closed.name}/") { 0o600 } else { 0o644 }
+      expect built["new/properties/oslo/files/{name.last_bytes(3)}"].mode == expected
+    }
+  })
+}
+
+test "another group's copy only stops a build once a hotel is served it" with scenarios {
+  files = [("chain/files/staff/rota", "Ann"), ("regions/north/hidden/staff/rota", "")]
+  with_tree("oslo,north", files, () => {
+    theirs = Label { mode: 0o640, group: staff }
+    set_label("tree/regions/north/hidden/staff/rota", theirs)
+    set_label("tree/regions/north/hidden", Label { ..theirs, mode: 0o750 })
+    (name, mode) = each(("tree/chain/files/staff/rota", 0o640), ("tree/chain/files/staff", 0o750))
+    entry = people.entries("tree").first_where(it => it.name == name) else panic("it was written")
+    set_label(entry.path, Label { ..theirs, mode })
+    build()
+
+    io.remove_tree("new")
+    io.remove("tree/regions/north/hidden/staff/rota")
+    expect_no_build(
+      "{name} relies on its group, 50, and the tree's would be 0, so build as group 50"
+    )
+    expect run_command(command).exit_code == 0
+  })
+}
