@@ -1,5 +1,6 @@
 // Reads the hotels' sites from a layered tree, which may have been edited by hand.
 import io
+import system
 import ./chain { Chain, Content }
 import ./hierarchy
 import ./old_tree { OldCopy, OldLayer, OldProperty, OldTree }
@@ -142,6 +143,27 @@ fn read_served(
   }
 }
 
+// The new tree will have just the bytes that are served today. So a copy that nobody is served
+// only has to be read, to tell whether it's dropped, if one that's served has its path and size.
+fn read_unserved(top: io.Folder, edit tree: OldTree, edit versions: Map<Content, Version>) {
+  var served = Set<(Text, Int)>()
+  for stored in tree.copies {
+    if stored.file is not none { served.add((stored.path, stored.size)) }
+  }
+
+  for edit stored in tree.copies {
+    if stored.file is not none or not served.has((stored.path, stored.size)) { continue }
+    file = top.open(stored.name) catch io.Error { reason: :denied, .. } {
+      message =
+        "can't read {top.name_of(stored.name)}, which nobody is served, so it counts as dropped"
+      Log.line("hoist: {system.unquoted_line(message)}")
+      continue
+    }
+
+    stored.file = sites.read_file(file, Way {}, none, edit versions)
+  }
+}
+
 // `today` is the list that the server uses with the tree, and `listed` is the new tree's.
 // `to_build` has the owners of the tree that will be built, if one will.
 pub fn read(
@@ -154,6 +176,7 @@ pub fn read(
   var (tree, ways) = list_tree(top, today, to_build)
   var versions = Map<Content, Version>()
   read_served(top, edit tree, ways, to_build, edit versions)
+  read_unserved(top, edit tree, edit versions)
   regions = tree.sites(listed)
   Chain { regions, contents: versions.keys(), layered: tree }
 }

@@ -1,10 +1,12 @@
 // These tests run the real main with --layered, on a simulated machine.
 import file_details
+import printf
 import server/scenarios { CommandResult, main_host, run_command, write_file }
 import ./main
 import ./people { Label, label_of, set_label, staff }
 
 const command = "tree --layered today.csv --hotels hotels.csv --marks marks.csv"
+const same_list = "--layered hotels.csv --hotels hotels.csv --marks marks.csv"
 
 // The list is given as its rows, such as "oslo,north bergen,north".
 fn write_list(name: Str, rows: Str) {
@@ -195,5 +197,220 @@ test "another group's copy only stops a build once a hotel is served it" with sc
       "{name} relies on its group, 50, and the tree's would be 0, so build as group 50"
     )
     expect run_command(command).exit_code == 0
+  })
+}
+
+test "copies that have piled up are tidied, and then there's nothing to change" with scenarios {
+  files = [
+    ("chain/files/index.html", "Welcome\n"),
+    ("regions/north/files/theme.css", "old\n"),
+    ("regions/south/files/theme.css", "sun\n"),
+    ("properties/bergen/files/theme.css", "new\n"),
+    ("properties/oslo/files/theme.css", "new\n"),
+    ("properties/tromso/files/theme.css", "new\n"),
+    ("properties/rome/files/index.html", "Welcome\n"),
+  ]
+  tidied = """
+    New tree
+      chain/
+        files/index.html  (8 bytes, from bergen)
+      regions/north/
+        files/theme.css  (4 bytes, from bergen)
+      regions/south/
+        files/theme.css  (4 bytes, from bari)
+
+    No exceptions
+
+    Changes
+      - properties/bergen/files/theme.css
+      - properties/oslo/files/theme.css
+      - properties/rome/files/index.html
+      - properties/tromso/files/theme.css
+      ~ regions/north/files/theme.css  (dropped)
+
+    Before: 7 copies and 0 hiding markers, 36 bytes
+    After:  3 copies and 0 hiding markers, 16 bytes
+    Built new
+
+    """
+  again = """
+    New tree
+      chain/
+        files/index.html  (8 bytes, from bergen)
+      regions/north/
+        files/theme.css  (4 bytes, from bergen)
+      regions/south/
+        files/theme.css  (4 bytes, from bari)
+
+    No exceptions
+
+    No changes
+
+    Before: 3 copies and 0 hiding markers, 16 bytes
+    After:  3 copies and 0 hiding markers, 16 bytes
+
+    """
+  with_tree("bergen,north oslo,north tromso,north bari,south rome,south", files, () => {
+    before = files_in("tree")
+    expect run_command("tree {same_list} --out new") == CommandResult { stdout: tidied }
+    expect files_in("tree") == before
+    expect files_in("new") == [
+      "chain/files/index.html=Welcome\n",
+      "regions/north/files/theme.css=new\n",
+      "regions/south/files/theme.css=sun\n",
+    ]
+    expect io.list_names("new/properties") == ["bari", "bergen", "oslo", "rome", "tromso"]
+    expect run_command("new {same_list}") == CommandResult { stdout: again }
+  })
+}
+
+test "a hotel that moves keeps its site, and its old region vanishes" with scenarios {
+  files = [
+    ("chain/files/index.html", "Welcome\n"),
+    ("regions/north/files/terms.html", "Norway\n"),
+    ("regions/south/files/terms.html", "Italy\n"),
+    ("regions/south/files/pool.html", "Pool\n"),
+  ]
+  stdout = """
+    New tree
+      regions/south/
+        files/index.html  (8 bytes, from bari)
+        files/pool.html  (5 bytes, from bari)
+        files/terms.html  (6 bytes, from bari)
+      properties/oslo/
+        hidden/pool.html
+        files/terms.html  (7 bytes, from oslo)
+
+    Exceptions
+      pool.html
+        properties/oslo hides the copy in regions/south
+      terms.html
+        properties/oslo replaces the copy in regions/south
+
+    Changes
+      oslo moves from north to south
+      - chain/files/index.html
+      + properties/oslo/files/terms.html
+      + properties/oslo/hidden/pool.html
+      - regions/north/files/terms.html
+      + regions/south/files/index.html
+
+    Before: 4 copies and 0 hiding markers, 26 bytes
+    After:  4 copies and 1 hiding marker, 26 bytes
+    Built new
+
+    """
+  with_tree("oslo,north bari,south rome,south pisa,south", files, () => {
+    write_list("hotels.csv", "oslo,south bari,south rome,south pisa,south")
+    expect run_command("{command} --out new") == CommandResult { stdout }
+    expect io.list_names("new/regions") == ["south"]
+  })
+}
+
+test "any file in hidden is a marker, and counts even if it has no effect" with scenarios {
+  files = [
+    (".git/HEAD", "main\n"),
+    ("chain/files/spa.html", "Spa\n"),
+    ("regions/north/hidden/spa.html", "closed for winter\n"),
+    ("regions/north/hidden/gym.html", ""),
+    ("properties/oslo/files/spa.html", "Spa\n"),
+    ("properties/oslo/hidden/spa.html", ""),
+    ("properties/rome/files/.htaccess", "Deny\n"),
+  ]
+  stdout = """
+    New tree
+      properties/oslo/
+        files/spa.html  (4 bytes, from oslo)
+      regions/south/
+        files/spa.html  (4 bytes, from bari)
+      properties/rome/
+        files/.htaccess  (5 bytes, from rome)
+
+    No exceptions
+
+    Changes
+      - chain/files/spa.html
+      - properties/oslo/hidden/spa.html
+      - regions/north/hidden/gym.html
+      - regions/north/hidden/spa.html
+      + regions/south/files/spa.html
+
+    Before: 3 copies and 3 hiding markers, 13 bytes
+    After:  3 copies and 0 hiding markers, 13 bytes
+
+    """
+  with_tree("bergen,north oslo,north tromso,north bari,south rome,south", files, () => {
+    expect run_command(command) == CommandResult { stdout }
+  })
+}
+
+test "a marked file that's inherited gets a copy in its own layer" with scenarios {
+  files = [
+    ("chain/files/wifi.txt", "key\n"),
+    ("chain/files/old.html", "Gone\n"),
+    ("regions/north/hidden/old.html", ""),
+  ]
+  stdout = """
+    New tree
+      regions/north/
+        files/wifi.txt  (4 bytes, from oslo)
+      properties/bergen/
+        files/wifi.txt  (4 bytes, from bergen)
+
+    Exceptions
+      wifi.txt
+        properties/bergen keeps its marked file, but unmarked files with the same bytes are shared
+
+    Changes
+      - chain/files/old.html  (dropped)
+      - chain/files/wifi.txt
+      + properties/bergen/files/wifi.txt
+      + regions/north/files/wifi.txt
+      - regions/north/hidden/old.html
+
+    Before: 2 copies and 1 hiding marker, 9 bytes
+    After:  2 copies and 0 hiding markers, 8 bytes
+
+    """
+  with_tree("bergen,north oslo,north tromso,north", files, () => {
+    write_file("marks.csv", "property,path\nbergen,wifi.txt\n")
+    expect run_command(command) == CommandResult { stdout }
+  })
+}
+
+fn changes_in(preview: Str) -> List<Text> {
+  preview.split_text("\n\n").list()[2].lines().map(line => "{line}")
+}
+
+test "changes are sorted by their names' bytes, and a name can't add lines" with scenarios {
+  // As text, the escape for a lone 0x80 comes after any letter.
+  odd = system.decode_file_name([0x80])
+  with_tree("oslo,north", [], () => {
+    tree = io.Folder.open_to_edit("tree")
+    tree.make_folders("chain/hidden/a")
+    for name in ["é", odd, "a/b", "a.b", "B\n"] { tree.save("chain/hidden/{name}", "") }
+    names: List<Text> = ["B\u{fffd}", "a.b", "a/b", printf.replace_control_chars(odd), "é"]
+    expect changes_in(run_command(command).stdout)[1..]
+      == names.map(name => "  - chain/hidden/{name}")
+  })
+}
+
+test "a copy that nobody is served needn't be readable" with scenarios {
+  (text, stderr) = each(
+    ("Hello", ""),
+    (
+      "Hi",
+      "hoist: can't read tree/chain/files/a, which nobody is served, so it counts as dropped\n",
+    ),
+  )
+  with_tree("oslo,north", [("chain/files/a", text), ("properties/oslo/files/a", "Ho")], () => {
+    file_details.chmod("tree/chain/files/a", 0o000)
+    built = run_command("{command} --out new")
+    expect built.exit_code == 0 and built.stderr == stderr
+    expect changes_in(built.stdout) == ["Changes", "  - chain/files/a  (dropped)"]
+
+    io.remove("tree/properties/oslo/files/a")
+    expect run_command(command)
+      == CommandResult { exit_code: 1, stderr: "hoist: tree/chain/files/a: access is denied\n" }
   })
 }

@@ -26,6 +26,12 @@ pub data OldTree {
   copies: List<OldCopy>,
 }
 
+pub fn OldTree.each_layer(self, visit: fn(OldLayer)) {
+  visit(@chain)
+  for _, layer in @regions { visit(layer) }
+  for _, property in @properties { visit(property.layer) }
+}
+
 // The server's lookup, for one of the tree's hotels.
 pub fn OldTree.look_up(self, hotel: Str, path: Str) -> CopyId? {
   property = @properties[hotel]

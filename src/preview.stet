@@ -1,7 +1,10 @@
 // Describes a plan for the person who has to approve it.
 import printf
+import system
 import ./chain { Chain }
+import ./changes
 import ./layers { Item, Layer, Plan }
+import ./old_tree { OldTree }
 import ./votes { Version }
 
 // A file's name may hold line breaks or terminal escapes.
@@ -94,6 +97,40 @@ fn add_exceptions(edit out: Text, plan: Plan, chain: Chain) {
   }
 }
 
+fn add_changes(edit out: Text, plan: Plan, chain: Chain, tree: OldTree) {
+  moves = changes.moves(tree, chain.regions).sorted_by(move => move.hotel[..])
+  found = changes.between(changes.old_entries(tree), changes.new_entries(plan))
+  add_line(edit out, if moves.is_empty() and found.is_empty() { "No changes" } else { "Changes" })
+  for move in moves {
+    add_line(edit out, "  {move.hotel} moves from {move.from} to {move.to}")
+  }
+
+  // As text, a name that isn't UTF-8 would sort by its escapes.
+  for (_, name) in found.map((name, _) => (system.raw_name_bytes(name), copy name)).sorted() {
+    change = found[name]
+    note = if change.is_dropped { "  (dropped)" } else { "" }
+    add_line(edit out, "  {change.kind.sign} {name}{note}")
+  }
+}
+
+fn tree_totals(copies: Int, markers: Int, bytes: Int) -> Text {
+  kept = copies.with_noun("copy", "copies")
+  hidden = markers.with_noun("hiding marker", "hiding markers")
+  "{kept} and {hidden}, {bytes.with_noun("byte", "bytes")}"
+}
+
+fn totals_before(chain: Chain) -> Text {
+  if chain.layered is some(tree) {
+    var markers = 0
+    tree.each_layer(layer => { markers += layer.markers.size })
+    return tree_totals(tree.copies.size, markers, tree.copies.sum(stored => stored.size))
+  }
+
+  files = chain.file_count().with_noun("file", "files")
+  hotels = chain.hotel_count().with_noun("hotel", "hotels")
+  "{files} in {hotels}, {chain.byte_count().with_noun("byte", "bytes")}"
+}
+
 fn add_totals(edit out: Text, plan: Plan, chain: Chain) {
   var copies = 0, markers = 0, bytes = 0
   plan.each_layer(layer => {
@@ -108,12 +145,8 @@ fn add_totals(edit out: Text, plan: Plan, chain: Chain) {
     }
   })
 
-  files = chain.file_count().with_noun("file", "files")
-  hotels = chain.hotel_count().with_noun("hotel", "hotels")
-  add_line(edit out, "Before: {files} in {hotels}, {chain.byte_count().with_noun("byte", "bytes")}")
-  kept = copies.with_noun("copy", "copies")
-  hidden = markers.with_noun("hiding marker", "hiding markers")
-  add_line(edit out, "After:  {kept} and {hidden}, {bytes.with_noun("byte", "bytes")}")
+  add_line(edit out, "Before: {totals_before(chain)}")
+  add_line(edit out, "After:  {tree_totals(copies, markers, bytes)}")
 }
 
 pub fn render(plan: Plan, chain: Chain) -> Text {
@@ -122,6 +155,11 @@ pub fn render(plan: Plan, chain: Chain) -> Text {
   out.add("\n")
   add_exceptions(edit out, plan, chain)
   out.add("\n")
+  if chain.layered is some(tree) {
+    add_changes(edit out, plan, chain, tree)
+    out.add("\n")
+  }
+
   add_totals(edit out, plan, chain)
   out
 }
