@@ -94,18 +94,63 @@ fn exceptions_section(tree: Tree, chain: Chain) -> Text {
   if out == "" { "No exceptions\n" } else { "Exceptions\n{out}" }
 }
 
+fn is_marker(name: Str) -> Bool { name.contains("/hidden/") }
+
 // Any file that isn't a marker counts as a copy, so a stray one spoils the totals.
+fn totals_of(tree: Tree) -> Text {
+  sizes = tree.filter_map((name, text) => if is_marker(name) { none } else { text.size })
+  markers = (tree.size - sizes.size).with_noun("hiding marker", "hiding markers")
+  "{sizes.size.with_noun("copy", "copies")} and {markers}, {bytes(sizes.sum())}"
+}
+
 fn totals_section(tree: Tree, chain: Chain) -> Text {
   hotels = levels(chain)[0].hotels
   sizes = hotels.flat_map(hotel => hotel.files.map((_, file) => samples.texts[file.version].size))
-  markers = tree.count((name, _) => name.contains("/hidden/"))
   before = "{sizes.size.with_noun("file", "files")} in {hotels.size.with_noun("hotel", "hotels")}"
-  copies = (tree.size - markers).with_noun("copy", "copies")
-  after = "{copies} and {markers.with_noun("hiding marker", "hiding markers")}"
-  kept_bytes = tree.values().sum(text => text.size)
-  "Before: {before}, {bytes(sizes.sum())}\nAfter:  {after}, {bytes(kept_bytes)}\n"
+  "Before: {before}, {bytes(sizes.sum())}\nAfter:  {totals_of(tree)}\n"
 }
 
 pub fn preview_of(tree: Tree, chain: Chain) -> Text {
   "{tree_section(tree, chain)}\n{exceptions_section(tree, chain)}\n{totals_section(tree, chain)}"
+}
+
+fn path_of(name: Str) -> Str? { name.cut_text("/files/").1 }
+
+fn change_line(before: Tree, after: Tree, name: Str) -> Text? {
+  text = before.get(name) else return "  + {name}\n"
+  if is_marker(name) {
+    return if after.has(name) { none } else { "  - {name}\n" }
+  }
+
+  if after.get(name) == text { return none }
+  is_kept = after.any((other, other_text) => path_of(other) == path_of(name) and other_text == text)
+  "  {if after.has(name) { "~" } else { "-" }} {name}{if is_kept { "" } else { "  (dropped)" }}\n"
+}
+
+// `today` has each hotel's old region.
+fn changes_section(before: Tree, today: Map<Text, Text>, after: Tree, chain: Chain) -> Text {
+  var out = ""
+  for name in today.keys().sorted() {
+    for region in chain.regions {
+      if region.hotels.any(hotel => hotel.name == name) and region.name != today[name] {
+        out.add("  {name} moves from {today[name]} to {region.name}\n")
+      }
+    }
+  }
+
+  for name in Set.of(before.keys() + after.keys()).keys().sorted() {
+    out.add(change_line(before, after, name) else "")
+  }
+
+  if out == "" { "No changes\n" } else { "Changes\n{out}" }
+}
+
+pub fn layered_preview_of(before: Tree, today: Map<Text, Text>, after: Tree, chain: Chain) -> Text {
+  sections: List<Text> = [
+    tree_section(after, chain),
+    exceptions_section(after, chain),
+    changes_section(before, today, after, chain),
+    "Before: {totals_of(before)}\nAfter:  {totals_of(after)}\n",
+  ]
+  sections.join("\n")
 }

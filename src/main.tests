@@ -7,6 +7,7 @@ import server/scenarios {
 }
 import unix { Process }
 import ./described { Tree }
+import ./edited { EditedTree }
 import ./people { Label, Person, Right, label_of, root, set_label, staff, www_data }
 import ./permissions { Mode }
 import ./samples { SampleChain, SamplePath }
@@ -396,10 +397,10 @@ fn label_sites(folders: Label, files: Label) {
   }
 }
 
-fn build_with_group(group: Int) -> CommandResult {
+fn build_with_group(group: Int, options: Str = "") -> CommandResult {
   main_host().edit_disk(disk => { disk.group = group })
   Process.group.answer_next(group)
-  run_command("{command} --marks marks.csv --out new")
+  run_command("{command} --marks marks.csv --out new{options}")
 }
 
 test "sites that only the server's group can read are only built with that group" with scenarios {
@@ -448,14 +449,14 @@ test "what's closed to just another group isn't closed to the tree's" with scena
 // The rest builds drawn chains.
 
 // Writes the chain's sites and lists. The lists' rows are in reverse, since their order is free.
-fn write_chain(chain: Chain) {
+fn write_chain(chain: Chain, folder: Path = "sites") {
   var listed = "", marked = ""
   for region in chain.regions {
     for hotel in region.hotels {
       listed = "{hotel.name},{region.name}\n{listed}"
-      io.make_folders("sites/{hotel.name}")
+      io.make_folders("{folder}/{hotel.name}")
       for path, file in hotel.files {
-        write_file("sites/{hotel.name}/{path}", samples.texts[file.version])
+        write_file("{folder}/{hotel.name}/{path}", samples.texts[file.version])
         if file.is_marked { marked = "{hotel.name},{path}\n{marked}" }
       }
     }
@@ -606,10 +607,10 @@ test "each copy gets its permissions from just the files that it replaces" (seed
 }
 
 // `group` is the tree's.
-fn check_rights(chain: Chain, group: Int) {
+fn check_rights(replaced: Map<Text, List<Text>>, group: Int) {
   before = people.labels("sites")
   after = people.labels("new")
-  for name, originals in originals_by_copy(built_tree(), chain) {
+  for name, originals in replaced {
     // Nobody is locked out.
     for person in people.everyone() {
       if originals.any(original => person.can(:reading, original, before)) {
@@ -654,7 +655,7 @@ test "a build keeps people's rights, whatever the owners and umask, or is refuse
     main_host().edit_disk(disk => { disk.default_umask = umask })
     built = build_with_group(group)
     if built.exit_code == 0 {
-      check_rights(chain, group)
+      check_rights(originals_by_copy(built_tree(), chain), group)
       check_folders_and_markers(group)
       expect reasons.is_empty()
     } else {
@@ -663,6 +664,75 @@ test "a build keeps people's rights, whatever the owners and umask, or is refuse
         (name, wanted) => built.stderr.starts_with("hoist: {name} relies on ")
           and built.stderr.ends_with("build as {wanted}\n")
       )
+    }
+  })
+}
+
+// The rest plans again from drawn trees, which are in sites/.
+
+const from_tree = " --layered today.csv"
+
+// Writes the tree and the lists, and in copies/, the sites that it serves.
+fn write_tree(drawn: EditedTree) {
+  write_chain(drawn.chain, "copies")
+  rows = drawn.today.map((hotel, region) => "{hotel},{region}\n")
+  write_file("today.csv", "property,region\n{rows.join("")}")
+  for folder in drawn.layers { io.Folder.open_or_create("sites").make_folders(folder) }
+  for name, text in drawn.tree { write_file("sites/{name}", text) }
+}
+
+test "an edited tree is planned as its sites' full copies would be, and then stays as it is" (
+  seed: u64,
+) with scenarios {
+  set_time_limit(120s)
+  drawn = edited.draw(seed)
+  scenarios.run(main, autostart: false, () => {
+    write_tree(drawn)
+    before = files_below("")
+    built = build_with_group(root, from_tree)
+    expect files_below("") == (before + files_below("new/")).sorted()
+
+    tree = built_tree()
+    check_sites(tree, drawn.chain)
+    preview = described.layered_preview_of(drawn.tree, drawn.today, tree, drawn.chain)
+    expect built == CommandResult { stdout: "{preview}Built new\n" }
+
+    lists = "--hotels hotels.csv --marks marks.csv"
+    expect run_command("new --layered hotels.csv {lists}").stdout.contains("\n\nNo changes\n\n")
+
+    io.remove_tree("new")
+    expect run_command("copies {lists} --out new").exit_code == 0
+    expect built_tree() == tree
+  })
+}
+
+// Returns the names of the old copies that each new one is served in place of.
+fn old_copies_by_copy(drawn: EditedTree) -> Map<Text, List<Text>> {
+  var replaced = originals_by_copy(built_tree(), drawn.chain)
+  for _, edit originals in replaced {
+    originals = originals.map(original => "sites/{drawn.served[original.trim_prefix("sites/")]}")
+  }
+
+  replaced
+}
+
+test "a build from a tree keeps people's rights, or is refused for a copy that's served" (seed: u64)
+    with scenarios {
+  set_time_limit(120s)
+  drawn = edited.draw(seed)
+  group = if seed % 2 == 0 { root } else { www_data }
+  scenarios.run(main, autostart: false, () => {
+    write_tree(drawn)
+    people.draw_labels(seed, group)
+    var reasons = people.reasons_to_refuse(group)
+    reasons.retain((name, _) => drawn.served.any((_, at) => "sites/{at}/".starts_with("{name}/")))
+    built = build_with_group(group, from_tree)
+    if reasons.is_empty() {
+      expect built.exit_code == 0
+      check_rights(old_copies_by_copy(drawn), group)
+    } else {
+      expect built.exit_code == 1 and built.stdout == "" and not io.exists("new")
+      expect reasons.any((name, _) => built.stderr.starts_with("hoist: {name} relies on "))
     }
   })
 }
