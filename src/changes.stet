@@ -8,6 +8,16 @@ pub data Move { hotel: Text, from: Text, to: Text }
 
 // `regions` are the new list's.
 pub fn moves(tree: OldTree, regions: [Region]) -> List<Move> {
+  claim every move: Move {
+    result.has(move)
+      == (move.from != move.to
+        and tree.properties.get(move.hotel) is some(property)
+        and property.region == move.from
+        and any region in regions {
+          region.name == move.to and any hotel in region.hotels { hotel.name == move.hotel }
+        })
+  }
+
   var found = List<Move>()
   for region in regions {
     for hotel in region.hotels {
@@ -72,9 +82,27 @@ pub data Change { kind: Kind, is_dropped: Bool = false }
 
 // Returns the change under each name that has one.
 pub fn between(before: Entries, after: Entries) -> Map<Text, Change> {
+  claim every name: Text { result.has(name) == (before.get(name) != after.get(name)) }
+  claim every name, change in result {
+    (change.kind is :added) == not before.has(name)
+      and (change.kind is :removed) == not after.has(name)
+  }
+
+  claim every name, change in result {
+    change.is_dropped
+      == (before.get(name) is some(entry)
+        and entry is not :marker
+        and every _, other in after { other != entry })
+  }
+
   kept = Set.of(after.values())
   var changes = Map<Text, Change>()
   for name, entry in before {
+    invariant every other: Text {
+      changes.has(other)
+        == (before.has(other) and not _rest.has(other) and before.get(other) != after.get(other))
+    }
+
     if after.get(name) != entry {
       kind: Kind = if after.has(name) { :altered } else { :removed }
       changes[name] = Change { kind, is_dropped: entry is not :marker and not kept.has(entry) }
@@ -82,6 +110,11 @@ pub fn between(before: Entries, after: Entries) -> Map<Text, Change> {
   }
 
   for name, _ in after {
+    invariant every other: Text {
+      changes.has(other)
+        == (before.get(other) != after.get(other) and (before.has(other) or not _rest.has(other)))
+    }
+
     if not before.has(name) { changes[name] = Change { kind: :added } }
   }
 

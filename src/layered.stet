@@ -6,6 +6,7 @@ import ./hierarchy
 import ./old_tree { OldCopy, OldLayer, OldProperty, OldTree }
 import ./permissions { Owners }
 import ./problem { Problem }
+import ./rules
 import ./sites { Way }
 import ./votes { Version }
 
@@ -172,6 +173,8 @@ pub fn read(
   listed: [hierarchy.Region],
   to_build: Owners?,
 ) -> Chain {
+  claim if succeeds { result.layered is not none and rules.has_old_sites(result) }
+
   refuse_other_hotels(hotels_in(today), hotels_in(listed))
   var (tree, ways) = list_tree(top, today, to_build)
   var versions = Map<Content, Version>()

@@ -13,6 +13,7 @@ import ./marks
 import ./planner
 import ./preview
 import ./problem { Problem }
+import ./rules
 import ./sites
 
 // Splits hotels' copied sites into chain, region and property layers. SITES has a folder for each
@@ -43,6 +44,10 @@ fn with_text_of<T: Owned, E: Shown>(file: cli.File, use_text: fn(Str) -> T fails
 }
 
 fn read_chain(options: Options, sites_folder: io.Folder) -> Chain {
+  claim if succeeds {
+    (result.layered is none) == (options.layered is none) and rules.has_old_sites(result)
+  }
+
   listed = with_text_of(options.hotels, text => hierarchy.parse(text))
   tree = options.out.map(out => builder.owners_at(out.path()))
   if options.out is some(out) {
@@ -79,6 +84,9 @@ fn run(options: Options) {
           and any io.write_stdout(printed) returned _ { printed == text.bytes }
       }
   }
+
+  // With --layered, that plan serves every hotel what the old tree does, even if it moves.
+  claim before builder.build(built, used, _, _) { rules.serves_as_old_tree(built, used) }
 
   // A run that succeeds with --out has built the tree.
   claim if succeeds and options.out is not none { builder.build returned _ }

@@ -2,6 +2,7 @@
 // and none calls the planner's code or the audit's.
 import ./chain { Chain, Hotel, Region }
 import ./layers { Copy, Layer, Plan, RegionLayers }
+import ./old_tree { CopyId, OldLayer, OldTree }
 import ./votes { Version }
 
 // The plan has a layer for each region and each hotel.
@@ -141,5 +142,55 @@ pub spec fn entry_count(plan: Plan, path: Str) -> Int {
 pub spec fn has_fewest_entries(plan: Plan, chain: Chain, path: Str) -> Bool {
   every other: Plan {
     if is_allowed(other, chain, path) { entry_count(plan, path) <= entry_count(other, path) }
+  }
+}
+
+// The rest is about planning again from a layered tree.
+
+spec fn has_entry(layer: OldLayer, path: Str) -> Bool {
+  layer.copies.has(path) or layer.markers.has(path)
+}
+
+// The server's lookup in the old tree, by the region that the hotel is in today.
+pub spec fn served_today(tree: OldTree, hotel: Str, path: Str) -> CopyId? {
+  own = try tree.properties.get(hotel)
+  region = try tree.regions.get(own.region)
+  if has_entry(own.layer, path) { return own.layer.copies.get(path) }
+  if has_entry(region, path) { region.copies.get(path) } else { tree.chain.copies.get(path) }
+}
+
+// The hotel has the path exactly if it's served a copy, and then has that copy's version.
+pub spec fn is_served_today(tree: OldTree, hotel: Str, path: Str, version: Version?) -> Bool {
+  id = served_today(tree, hotel, path) else return version is none
+  id < tree.copies.size and tree.copies[id].file is some(file) and version == file.version
+}
+
+pub spec fn is_old_site(hotel: Hotel, tree: OldTree) -> Bool {
+  every path: Text {
+    is_served_today(tree, hotel.name, path, hotel.files.get(path)?.version)
+  }
+}
+
+pub spec fn has_old_sites(chain: Chain) -> Bool {
+  tree = chain.layered else return true
+  every region in chain.regions {
+    every hotel in region.hotels { is_old_site(hotel, tree) }
+  }
+}
+
+// The plan, with the new list, serves every hotel what the old tree and list do.
+pub spec fn serves_as_old_tree(plan: Plan, chain: Chain) -> Bool {
+  tree = chain.layered else return true
+  fits(plan, chain) and every at, region in chain.regions {
+    every position, hotel in region.hotels {
+      every path: Text {
+        is_served_today(
+          tree,
+          hotel.name,
+          path,
+          served(plan.regions[at].properties[position], plan.regions[at].shared, plan.chain, path),
+        )
+      }
+    }
   }
 }

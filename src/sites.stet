@@ -140,6 +140,8 @@ fn read_hotel(
 // `tree` has the owners of the tree that will be built, if one will. Sites that rely on any others
 // are refused.
 pub fn read(sites: io.Folder, listed: [hierarchy.Region], tree: Owners?) -> Chain {
+  claim if succeeds { result.layered is none }
+
   refuse_unlisted(sites, listed)
   var versions = Map<Content, Version>()
   regions = listed.map(region => Region {
