@@ -2,7 +2,8 @@
 
 Every hotel in a chain has a full copy of its guest wifi site. `hoist` splits those copies into
 chain, region and property layers, with the fewest copies and hiding markers for each path, so that
-every hotel still serves exactly the same paths and bytes.
+every hotel still serves exactly the same paths and bytes. It can also plan again from such a tree,
+to tidy it or to move hotels.
 
 ## Running it
 Build it with `stet build`, which writes tmp/main. Then preview the chain in example/:
@@ -49,6 +50,69 @@ It exits with 0 on success, 1 if it couldn't do the job, and 2 for a wrong comma
 chain of 9,000 hotels, with 580,000 files and 1 GB, took about 20 seconds and 120 MB. Very
 many small regions are slower: 900 regions with 20 files of their own each add about 6 seconds.
 
+## Tidying a tree, and moving hotels
+With `--layered FILE`, the first argument is a layered tree, and FILE is the list of hotels that the
+server uses with it today. `--hotels` is the list for the new tree. It has to name the same hotels,
+and to just tidy the tree, it can be the same file. Each hotel's site is what it's served today.
+
+A tree doesn't remember its marks, so `--marks` is required, though a list with only its header will
+do. A marked file that a hotel inherits gets a copy in the hotel's own layer.
+
+**A wrong region in FILE may go unnoticed.** A tree doesn't record which region a hotel is in. If FILE
+puts one in another of the tree's regions, the new tree gives it that region's files for good, and
+nothing warns. So pass the very list that the server uses, and make your changes in a copy.
+
+To move oslo to the south, in the tree that was built above:
+
+1. Write the new list, and leave today's as it is.
+
+       sed 's/oslo,north/oslo,south/' example/hotels.csv > tmp/moved.csv
+
+2. Preview the move.
+
+       tmp/main tmp/layers --layered example/hotels.csv --hotels tmp/moved.csv --marks example/marks.csv
+
+   After the new tree and the exceptions, it prints:
+
+   ```text
+   Changes
+     oslo moves from north to south
+     - chain/files/spa.html
+     + properties/bergen/files/spa.html
+     + properties/bergen/files/theme.css
+     + properties/oslo/files/theme.css
+     - properties/tromso/hidden/spa.html
+     - regions/north/files/theme.css
+     + regions/south/files/spa.html
+
+   Before: 5 copies and 1 hiding marker, 97 bytes
+   After:  7 copies and 0 hiding markers, 135 bytes
+   ```
+
+   `+` is new, `-` is gone, and `~` is a copy whose bytes change. `(dropped)` follows a copy whose old
+   bytes are in no layer of the new tree at that path, since nobody was served them. Permissions, and
+   what a marker holds, aren't compared.
+3. Build it, by adding `--out tmp/moved` to that command. The old tree isn't changed.
+4. Switch the server to tmp/moved and tmp/moved.csv **together**. Either one, with the old version of
+   the other, may serve the wrong files. Edits that are made to the old tree after step 3 aren't in the
+   new one.
+5. From then on, tmp/moved.csv is today's list. This shows `No changes`:
+
+       tmp/main tmp/moved --layered tmp/moved.csv --hotels tmp/moved.csv --marks example/marks.csv
+
+The tree may have been edited by hand. A layer's `files` or `hidden` may be missing, and any file in
+`hidden` is a marker. The run is refused, with no preview and nothing written, if:
+- the lists name different hotels;
+- the chain, or a region or property in FILE, has no folder;
+- anything else is outside the layers' `files` and `hidden` folders, unless its name starts with a
+  dot. That's ignored, so a `.git` folder isn't carried over;
+- there's a link or a special file, other than an ignored one;
+- a hotel is served one name as both a file and a folder, such as `menu` and `menu/wine.html`.
+
+Each copy is read at most once. So 9,000 hotels with 576,000 files, most of them shared, were planned
+in 1 second from their tree, and in 6 from full copies. A tree that shares nothing at all has as much
+to read and is compared too, which took a fifth longer than full copies, and three times the memory.
+
 ## Building as the server's group
 Whatever the umask is, every folder is 755, every marker is 644, and copies keep their permission
 bits. But the whole tree has one owner, who is whoever builds it, and one group. That's the group of
@@ -65,7 +129,10 @@ down, that they can't enter:
 - If its group can read or enter it, that has to be the tree's group, and it can't have an access list.
 - If its group can't either, its owner has to be the tree's owner.
 
-It's refused in the same way if the folder above `--out` has a default access list, which the tree
+With `--layered`, it looks at just the copies that some hotel is served, and the way to each runs
+from SITES down through its layer.
+
+A build is refused in the same way if the folder above `--out` has a default access list, which the tree
 would inherit. Build elsewhere then. A run without `--out` makes none of these checks.
 
 Where a build goes ahead, a file or folder that's another group's, or has an access list, counts as
@@ -100,6 +167,15 @@ printed or written. src/rules.stet has their exact words.
 - Working out the plan doesn't panic, unless memory runs out. The audit below accepts exactly the
   plans that keep the first two rules, and so accepts this one if no two hotels have the same name.
 
+**Proved with `--layered`,** once the tree has been listed and its copies read:
+- The plan that's built, with the new list, serves every hotel the version that the old tree and list
+  serve it, or nothing if they serve none, even if it moves.
+- The search for a name that's both a file and a folder finds one exactly when a site has one.
+- The moves are exactly the hotels whose region differs.
+- Given each tree's copies and markers by name, the changes are exactly the names that differ, each
+  rightly as new, gone or changed, and as dropped or not. Gathering those names, and sorting and
+  printing the lines, is only tested.
+
 **Proved of the marks,** once their list has been read: a mark covers the file that its path names,
 as written or once trimmed, or every file at any depth in such a folder, in its hotel or with `*` in
 all of them. No other file gets marked, nothing else changes, and the marks are refused exactly when
@@ -128,16 +204,21 @@ plan for the chain that was read, and only after that plan's preview has been pr
 - The runtime lets it write nowhere but the `--out` folder, and its draft beside it.
 
 **Only tested:**
-- Reading the command line, the sites and the two lists, including that no hotel is left out or
+- Reading the command line, the sites and the lists, including that no hotel is left out or
   listed twice, and that no mark is dropped before planning.
 - The preview and writing the tree. Drawn chains are built on a simulated disk, and then each hotel's
   site, the whole preview and each copy's permissions are compared with the files that were written.
   Scripts also check sites and permissions on a real disk.
+- Reading a layered tree, and refusing a wrong one. Drawn trees with hand edits, moves and marks are
+  built on a simulated disk. Each hotel's site, the whole preview and people's rights are compared with
+  the two trees' files. The new tree has to be the one that full copies give, and planning again from
+  it has to show `No changes`. A script moves 2,000 hotels on a real disk.
 - Who can use the built tree. Chains with drawn owners, groups, modes and umasks are built as root on
   a simulated disk, and people's rights to each copy are compared with their rights before. A script
-  tries set-group-ID folders and access lists on a real disk, if it's run as root.
+  tries set-group-ID folders, access lists and default lists on a real disk, if it's run as root.
 - That no layer needs one name as both a file and a folder. If one did, the build would be refused.
 - That the tree appears whole or not at all after a kill, a power cut or a disk failure.
 - The other rules in NOTES.md, such as how ties are broken.
 
-**Assumed:** files with the same size and SHA-256 have the same bytes.
+**Assumed:** files with the same size and SHA-256 have the same bytes, and a layered tree isn't
+edited while it's being read.
