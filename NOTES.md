@@ -1,12 +1,9 @@
 # Notes
 
 ## Open questions about the spec
-- **What if a copy that nobody is served can't be read?** It mustn't stop a build, yet the changes
-  have to be exact. Its size settles them, unless some hotel is served a copy of the same size at that
-  path. Then the run goes on, against rule 9: it warns, and shows the copy as dropped, which it may
-  not be. A folder that can't be listed does stop the run, since what's in it may be served.
-- **What if whoever builds can write the folder above `--out`, but not read it?** Then there's no
-  telling whether it has a default access list, so the build is refused, to keep rule 7.
+- **Should the row `key[1].pem` still cover a file with that very name?** Its set only matches
+  `key1.pem`, so by the wildcard rules alone that file would be shared, against rule 3. So a row also
+  covers the file or folder that it spells out, and isn't refused if that's all it covers.
 
 ## Rules that must always hold
 1. Every hotel serves exactly the paths and bytes that it did before: nothing lost, changed or added.
@@ -14,7 +11,7 @@
 2. For each path, no other arrangement that keeps these rules has fewer copies and markers. That's a
    count, in which each is one, whatever its size.
 3. A file that's marked as one property's stays in that property's folder, and is never raised to
-   its region or the chain. That includes any file that a row names exactly, spaces and all.
+   its region or the chain. That includes any file that a row names exactly, spaces, brackets and all.
 4. The original sites are never changed, nor is anything else that was there. A preview writes
    nothing.
 5. The new tree appears whole or not at all, and is the one that the preview showed.
@@ -22,7 +19,11 @@
 7. Whoever could read a file through the tree's group, or as one of the others, can read its copy,
    whatever the umask is.
 8. Planning again from a tree that was just built, with its list and marks, shows `No changes`.
-9. The changes shown are exactly the difference between the old tree and the new one.
+9. The changes shown are exactly the difference between the old tree and the new one, unless the run
+   warns that it can't read a copy that nobody is served.
+10. Every file that a wildcard matches is marked, just as if it had a row of its own.
+11. A list of marks without wildcards gives the answers that it would if there were no such thing, and
+    as fast. Many stars in one path don't make a run hang.
 
 ## Other rules that a user would notice
 - Each layer has its copies in `files/PATH`, and its markers, which are empty files, in `hidden/PATH`.
@@ -42,6 +43,11 @@
 - A hotel that's listed twice, or has no folder, is refused. So is a folder among the sites that
   isn't listed, unless its name starts with a dot. Loose files there are ignored, but a link counts
   as an unlisted folder, and a hotel's own folder can't be one.
+- A mark's path is matched both as written and trimmed, each without one final slash. So `*.pem/` covers
+  a file `key.pem` too, and `*` or `*/` covers a whole site.
+- Brackets that hold anything but letters, digits and whole ranges aren't a set, as in `[]`, `[!a]`,
+  `[a-]` and `[a-c-e]`. A star or a set between them is still a wildcard. A range holds all that's
+  between its ends, so `[A-z]` holds `_`.
 - A mark that matches no file, either as written or trimmed, is refused, since it may be a typing
   mistake. The message shows it trimmed.
 - Every file in a site counts, dot files too. A link, a pipe or a device in a site is refused.

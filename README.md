@@ -109,6 +109,11 @@ The tree may have been edited by hand. A layer's `files` or `hidden` may be miss
 - there's a link or a special file, other than an ignored one;
 - a hotel is served one name as both a file and a folder, such as `menu` and `menu/wine.html`.
 
+These limits remain:
+- If a copy that nobody is served can't be read, and some hotel is served one of the same size at that
+  path, the run warns and goes on. It shows the copy as dropped, which it may not be.
+- A folder that can't be listed stops the run, since what's in it may be served.
+
 Each copy is read at most once. So 9,000 hotels with 576,000 files, most of them shared, were planned
 in 1 second from their tree, and in 6 from full copies. A tree that shares nothing at all has as much
 to read and is compared too, which took a fifth longer than full copies, and three times the memory.
@@ -143,6 +148,9 @@ These limits remain:
 - A server that reads a 640 file as its owner isn't noticed, and may be locked out.
 - Sites that rely on several groups or owners can't be built.
 - Folders above SITES aren't looked at, so sites that only such a folder kept private become public.
+- If you can write the folder above `--out` but not read it, the build is refused, since there's no
+  telling whether it has a default access list. That check is also why package.stet lets the program
+  read anything, since a limit can't name that folder.
 - The tree's owner and group are worked out by Linux's usual rule, so they may be misjudged on a disk
   that assigns its own, such as one that's mounted with `grpid`.
 
