@@ -378,6 +378,46 @@ test "a marked file that's inherited gets a copy in its own layer" with scenario
   })
 }
 
+test "a wildcard covers what a hotel is served, and not what's hidden from it" with scenarios {
+  files = [
+    ("chain/files/index.html", "welcome\n"),
+    ("chain/files/certs/key.pem", "key\n"),
+    ("properties/rome/hidden/certs/key.pem", ""),
+  ]
+  stdout = """
+    New tree
+      chain/
+        files/index.html  (8 bytes, from oslo)
+      properties/oslo/
+        files/certs/key.pem  (4 bytes, from oslo)
+
+    Exceptions
+      certs/key.pem
+        properties/oslo keeps its marked file
+
+    Changes
+      - chain/files/certs/key.pem
+      + properties/oslo/files/certs/key.pem
+      - properties/rome/hidden/certs/key.pem
+
+    Before: 2 copies and 1 hiding marker, 12 bytes
+    After:  2 copies and 0 hiding markers, 12 bytes
+
+    """
+  with_tree("oslo,north rome,south", files, () => {
+    write_file("marks.csv", "property,path\n*,*.pem\n")
+    expect run_command(command) == CommandResult { stdout }
+    build()
+    expect changes_in(run_command("new {same_list}").stdout) == ["No changes"]
+
+    write_file("marks.csv", "property,path\nrome,*.pem\n")
+    expect run_command(command) == CommandResult {
+      exit_code: 1,
+      stderr: "hoist: marks.csv: line 2: \"*.pem\" matches no file of \"rome\"\n",
+    }
+  })
+}
+
 fn changes_in(preview: Str) -> List<Text> {
   preview.split_text("\n\n").list()[2].lines().map(line => "{line}")
 }

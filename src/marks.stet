@@ -2,10 +2,12 @@
 import ./chain { Chain, Hotel, Region, SiteFile }
 import ./problem
 import ./sheet
+import ./wildcards { Pattern }
 
 const every_property = "*"
 
-// `path` is as it was written, and names a file, or a folder and so all the files below it.
+// `path` is as it was written, and names a file, or a folder and so all the files below it. It
+// may have wildcards.
 pub data Mark { property: Text, path: Text, line: Int }
 
 pub fn parse(text: Str) -> List<Mark> {
@@ -97,11 +99,44 @@ fn keys_for(hotel: Str, path: Str) -> List<Key> {
   })
 }
 
-// `used` has the keys that have covered a file so far.
-type Index { marks: [Mark], listed: Set<Key>, used: Set<Key> = Set() }
+// A key with a wildcard can't be looked up, so it's tried on each of its property's files.
+data WildKey { key: Key, pattern: Pattern }
+
+fn wild_keys_by_property(keys: Set<Key>) -> Map<Text, List<WildKey>> {
+  var groups = Map<Text, List<WildKey>>()
+  for key in keys {
+    pattern = wildcards.parse(key.path) else continue
+    groups.get_or_insert(key.property, []).push(WildKey { key, pattern })
+  }
+
+  groups
+}
+
+// `listed` has the keys with wildcards too, since key[1].pem may be the very name of a file, which
+// its set doesn't match. `used` has the keys that have covered a file so far.
+type Index {
+  marks: [Mark],
+  listed: Set<Key>,
+  wild: Map<Text, List<WildKey>>,
+  used: Set<Key> = Set(),
+}
   claim every key: Key {
     @listed.has(key) == any mark in @marks { mark.exact_key() == key or mark.trimmed_key() == key }
   }
+
+// Returns whether any of the property's wildcards covers the path.
+fn Index.try_wildcards(edit self, property: Str, path: Str) -> Bool {
+  group = @wild.get(property) else return false
+  var is_covered = false
+  for wild in group {
+    if wild.pattern.covers(path) {
+      @used.add(wild.key)
+      is_covered = true
+    }
+  }
+
+  is_covered
+}
 
 // Returns whether any mark covers the file.
 fn Index.look_up(edit self, hotel: Str, path: Str) -> Bool {
@@ -122,7 +157,11 @@ fn Index.look_up(edit self, hotel: Str, path: Str) -> Bool {
   }
 
   @used.extend(found)
-  not found.is_empty()
+
+  // Both are always tried, so that each row which covers the file counts as used.
+  is_own = @try_wildcards(hotel, path)
+  is_everyones = @try_wildcards(every_property, path)
+  not found.is_empty() or is_own or is_everyones
 }
 
 fn Index.apply_to_site(edit self, edit hotel: Hotel) {
@@ -168,8 +207,8 @@ pub fn apply(marks: [Mark], edit chain: Chain) {
   claim if succeeds { is_chain_marked(chain, old chain, marks) }
   claim succeeds == every mark in marks { mark.names_a_file(old chain) }
 
-  keys = marks.map(mark => mark.exact_key()) + marks.map(mark => mark.trimmed_key())
-  var index = Index { marks, listed: Set.of(keys) }
+  listed = Set.of(marks.map(mark => mark.exact_key()) + marks.map(mark => mark.trimmed_key()))
+  var index = Index { marks, wild: wild_keys_by_property(listed), listed }
   index.apply_to_chain(edit chain)
   for mark in marks {
     if not mark.is_among(index.used) {

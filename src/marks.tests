@@ -56,12 +56,48 @@ test "a mark that covers nothing is refused" {
     "r0h,img",
     "*,logo.svg",
     "*,/page.html",
-    "*,*.html",
+    "*,*.htm",
+    "*,page.htm?",
+    "*,icon*",
+    "*,img[3-1]",
+    "r0*,*.html",
+    "r[0-1]h0,page.html",
     "*,/",
     "*,",
     ",img",
   )
   expect marked_by(row) fails Problem { .. }
+}
+
+test "each row with a wildcard has to cover a file, even one that another row covers" {
+  expect marked_by("r0h0,page.html\nr0h0,*.html\nr0h0,p*\n*,*l\n*,pa*")
+    == ["r0h0 page.html", "r1h0 page.html"]
+  expect marked_by("*,*.svg\nr0h0, *.pem/ ") fails Problem {
+    message: "line 3: \"*.pem\" matches no file of \"r0h0\"",
+  }
+}
+
+// Returns the files that the rows mark, in a chain whose one hotel is oslo.
+fn marked_among(paths: [Text], rows: Str) -> List<Text> {
+  hotels = [Hotel { name: "oslo", files: Map.of(paths, path => (path, SiteFile { version: 0 })) }]
+  var chain = Chain { regions: [Region { name: "north", hotels }], contents: [] }
+  apply(parse("property,path\n{rows}"), edit chain)
+  marked_files(chain).map(file => "{file.trim_prefix("oslo ")}")
+}
+
+test "a row with a set still covers the file or folder that it spells out" {
+  owner = each("oslo", "*")
+  expect marked_among(["key[1].pem", "key2.pem"], "{owner},key[1].pem") == ["key[1].pem"]
+  expect marked_among(["key[1].pem", "key1.pem"], "{owner},key[1].pem")
+    == ["key[1].pem", "key1.pem"]
+  expect marked_among(["[old]/key", "old/key"], "{owner}, [old]/ ") == ["[old]/key"]
+  expect marked_among(["[old]/key"], "{owner},[old]/*") fails Problem { .. }
+}
+
+test "a wildcard is matched as written and trimmed, without a final slash" {
+  expect marked_among(["a.pem", "b.pem ", "c.pem  "], "*,*.pem ") == ["a.pem", "b.pem "]
+  expect marked_among(["a.pem", "b.pem "], "*,*.pem/") == ["a.pem"]
+  expect marked_among(["a", "b/c"], "*,{each("*", "*/")}") == ["a", "b/c"]
 }
 
 test "a list without its header is refused, and not taken for an empty one" {
@@ -105,6 +141,11 @@ table Target | written: Str         | covered: List<SamplePath> {
   icons      | "img/icons"          | [:icon]
   icon       | "img/icons/wifi.svg" | [:icon]
   img2       | "img2"               | [:img2]
+  pictures   | "*.svg"              | [:logo, :icon]
+  in_img     | "img/*"              | [:logo, :icon]
+  any_icons  | " */icons/ "         | [:icon]
+  numbered   | "img[0-9]"           | [:img2]
+  everything | "*"                  | [:page, :img, :logo, :icon, :img2]
 }
 
 table Owner | written: Str {

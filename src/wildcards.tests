@@ -91,7 +91,7 @@ fn slowly_matches(written: [Char], text: [Char]) -> Bool {
   char == first and slowly_matches(written[1..], text[1..])
 }
 
-pub fn slowly_covers(written: Str, path: Str) -> Bool {
+fn slowly_covers(written: Str, path: Str) -> Bool {
   names = path.split('/').list()
   any count in 1..=names.size {
     slowly_matches(written.char_list(), names[..count].join("/").char_list())
