@@ -119,6 +119,7 @@ type Index {
   listed: Set<Key>,
   wild: Map<Text, List<WildKey>>,
   used: Set<Key> = Set(),
+  tried: Map<Text, Bool> = Map(),  // whether the wildcards for every hotel cover a path
 }
   claim every key: Key {
     @listed.has(key) == any mark in @marks { mark.exact_key() == key or mark.trimmed_key() == key }
@@ -135,6 +136,15 @@ fn Index.try_wildcards(edit self, property: Str, path: Str) -> Bool {
     }
   }
 
+  is_covered
+}
+
+// Most paths are in many sites, so each is only tried once.
+fn Index.try_everyones_wildcards(edit self, path: Str) -> Bool {
+  if not @wild.has(every_property) { return false }
+  if @tried.get(path) is some(is_covered) { return is_covered }
+  is_covered = @try_wildcards(every_property, path)
+  @tried[path] = is_covered
   is_covered
 }
 
@@ -160,7 +170,7 @@ fn Index.look_up(edit self, hotel: Str, path: Str) -> Bool {
 
   // Both are always tried, so that each row which covers the file counts as used.
   is_own = @try_wildcards(hotel, path)
-  is_everyones = @try_wildcards(every_property, path)
+  is_everyones = @try_everyones_wildcards(path)
   not found.is_empty() or is_own or is_everyones
 }
 

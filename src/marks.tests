@@ -131,6 +131,29 @@ test "a long list of marks takes seconds, whether they're for one hotel each or 
   expect marked_files(chain).size == marks.size
 }
 
+test "thousands of wildcards take seconds, whether they're for one hotel each or for all" {
+  set_time_limit(60s)
+  is_for_all = each(false, true)
+  hotels = List.filled_by(60_000, at => Hotel {
+    name: "h{at}",
+    files: Map.of(
+      ["index.html", "keys/{if is_for_all { at % 100 } else { at }}.pem"],
+      path => ("{path}", SiteFile { version: 0 }),
+    ),
+  })
+
+  marks = List.filled_by(hotels.size, at => Mark {
+    property: if is_for_all { "*" } else { "h{at}" },
+    path: "*[s{at}]/*.pem",
+    line: at + 2,
+  })
+
+  var chain = Chain { regions: [Region { name: "north", hotels }], contents: [] }
+  apply(marks, edit chain)
+  marked = marked_files(chain)
+  expect marked.size == marks.size and marked.all(file => file.ends_with(".pem"))
+}
+
 // The rest compares a list of marks, from its text on, with the files that each row should cover.
 
 table Target | written: Str         | covered: List<SamplePath> {

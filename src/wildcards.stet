@@ -83,6 +83,7 @@ pub fn Pattern.covers(self, path: [u8]) -> Bool {
 
     if after_star == 0 or run_end == path.size { return false }
     run_end += 1
+    if @pieces.get(after_star) is some(:byte(byte)) { run_end += path[run_end..].find_or_end(byte) }
     next = after_star
     at = run_end
   }
