@@ -4,6 +4,8 @@ import ./problem
 import ./sheet
 import ./wildcards { Pattern }
 
+part proofs/marks
+
 const every_property = "*"
 
 // `path` is as it was written, and names a file, or a folder and so all the files below it. It
@@ -24,10 +26,15 @@ pub spec fn is_within(path: Str, named: Str) -> Bool {
   path == named or (named.bytes + ['/']).is_prefix_of(path.bytes)
 }
 
+// `written` spells out the file or a folder above it, or its wildcards match one of those.
+pub spec fn covers(written: Str, path: Str) -> Bool {
+  is_within(path, written) or wildcards.matches_within(written.bytes, path.bytes)
+}
+
 // The mark is for this hotel, and covers the file either as it's written or once it's trimmed.
 pub spec fn Mark.names(self, hotel: Str, path: Str) -> Bool {
   (@property == "*" or @property == hotel)
-    and (is_within(path, @path.trim_suffix("/")) or is_within(path, @path.trim().trim_suffix("/")))
+    and (covers(@path.trim_suffix("/"), path) or covers(@path.trim().trim_suffix("/"), path))
 }
 
 pub spec fn Mark.names_a_file(self, chain: Chain) -> Bool {
@@ -103,6 +110,8 @@ fn keys_for(hotel: Str, path: Str) -> List<Key> {
 data WildKey { key: Key, pattern: Pattern }
 
 fn wild_keys_by_property(keys: Set<Key>) -> Map<Text, List<WildKey>> {
+  claim is_grouping(result, keys)
+
   var groups = Map<Text, List<WildKey>>()
   for key in keys {
     pattern = wildcards.parse(key.path) else continue
@@ -124,15 +133,37 @@ type Index {
   claim every key: Key {
     @listed.has(key) == any mark in @marks { mark.exact_key() == key or mark.trimmed_key() == key }
   }
+  claim is_grouping(@wild, @listed)
+  claim every path, is_covered in @tried {
+    is_covered == (any key in @listed { key.matches("*", path) }) and every key in @listed {
+      if key.matches("*", path) { @used.has(key) }
+    }
+  }
 
 // Returns whether any of the property's wildcards covers the path.
 fn Index.try_wildcards(edit self, property: Str, path: Str) -> Bool {
+  claim @has_tried(old self, property, path, result)
+
   group = @wild.get(property) else return false
   var is_covered = false
-  for wild in group {
+  for at, wild in group {
+    invariant is_covered == any done in group[..at] { done.key.matches(property, path) }
+    invariant every key: Key {
+      @used.has(key)
+        == ((old @used).has(key)
+          or any done in group[..at] { done.key == key and key.matches(property, path) })
+    }
+
     if wild.pattern.covers(path) {
       @used.add(wild.key)
       is_covered = true
+    }
+  }
+
+  prove every wild in group { @listed.has(wild.key) }
+  prove every key in @listed {
+    if key.matches(property, path) {
+      any wild in group { wild.key == key }
     }
   }
 
@@ -141,6 +172,8 @@ fn Index.try_wildcards(edit self, property: Str, path: Str) -> Bool {
 
 // Most paths are in many sites, so each is only tried once.
 fn Index.try_everyones_wildcards(edit self, path: Str) -> Bool {
+  claim @has_tried(old self, "*", path, result)
+
   if not @wild.has(every_property) { return false }
   if @tried.get(path) is some(is_covered) { return is_covered }
   is_covered = @try_wildcards(every_property, path)
@@ -163,7 +196,14 @@ fn Index.look_up(edit self, hotel: Str, path: Str) -> Bool {
   }
 
   prove every mark in @marks {
-    (found.has(mark.exact_key()) or found.has(mark.trimmed_key())) == mark.names(hotel, path)
+    (mark.exact_key().names(hotel, path) or mark.trimmed_key().names(hotel, path))
+      == mark.names(hotel, path)
+  }
+
+  prove every key in @listed {
+    key.names(hotel, path) == (found.has(key) or key.matches(hotel, path) or key.matches("*", path))
+  } by {
+    named_or_matched(key, hotel, path)
   }
 
   @used.extend(found)
@@ -171,6 +211,12 @@ fn Index.look_up(edit self, hotel: Str, path: Str) -> Bool {
   // Both are always tried, so that each row which covers the file counts as used.
   is_own = @try_wildcards(hotel, path)
   is_everyones = @try_everyones_wildcards(path)
+  prove every key in @listed {
+    @used.has(key) == ((old @used).has(key) or key.names(hotel, path))
+  }
+
+  prove (not found.is_empty() or is_own or is_everyones)
+    == any key in @listed { key.names(hotel, path) }
   not found.is_empty() or is_own or is_everyones
 }
 
