@@ -87,9 +87,7 @@ fn read_set(text: [u8]) -> (List<Range>, Size)? {
   if text.first() != '[' { return none }
   var ranges = List<Range>(), at = 1
   while at < text.size and is_member(text[at]) {
-    invariant 1 <= at <= text.size
     invariant members_size(text[1..]) == at - 1 + members_size(text[at..])
-    invariant at == 1 or starts_with_member(text[1..])
     invariant every byte: u8 {
       members_hold(text[1..], byte) == (ranges_hold(ranges, byte) or members_hold(text[at..], byte))
     }
@@ -123,7 +121,8 @@ pub fn parse(written: [u8]) -> Pattern? {
   if not written.has('*') and not written.has('[') { return none }
   var pieces = List<Piece>(), at = 0
   while at < written.size {
-    invariant 0 <= at <= written.size and spells(pieces, 0, written, at)
+    // The pieces so far are what's written before `at`.
+    invariant spells(pieces, 0, written, at)
     invariant pieces.all(piece => piece is :byte(_)) == every before in 0..at {
       written[before] != '*' and not starts_with_set(written[before..])
     }
@@ -172,7 +171,8 @@ pub fn Pattern.covers(self, path: [u8]) -> Bool {
     invariant 0 <= after_star <= next <= @pieces.size and 0 <= run_end <= at <= path.size
     invariant at - run_end == next - after_star
     invariant after_star == 0 or @pieces[after_star - 1] is :star
-    invariant every between in after_star..next { @pieces[between] is not :star }
+
+    // The only ways left are to go on from here, or to give the latest star a longer run.
     invariant fits(@pieces, 0, path, 0)
       == (fits(@pieces, next, path, at)
         or (after_star > 0 and fits(@pieces, after_star - 1, path, run_end + 1)))
@@ -200,15 +200,9 @@ pub fn Pattern.covers(self, path: [u8]) -> Bool {
     if after_star == 0 or run_end == path.size { return false }
     run_end += 1
     if @pieces.get(after_star) is some(:byte(byte)) {
-      proof star_skips(
-        @pieces,
-        after_star - 1,
-        byte,
-        path,
-        run_end,
-        run_end + path[run_end..].find_or_end(byte),
-      )
-      run_end += path[run_end..].find_or_end(byte)
+      found = run_end + path[run_end..].find_or_end(byte)
+      proof star_skips(@pieces, after_star - 1, byte, path, run_end, found)
+      run_end = found
     }
 
     next = after_star

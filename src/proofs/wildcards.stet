@@ -49,11 +49,7 @@ proof fn spells_one_more(pieces: [Piece], next: Int, text: [u8], size: Int, piec
 
   if next < pieces.size {
     first = piece_size(text)
-    prove text[first..][size - first..] == text[size..]
     spells_one_more(pieces, next + 1, text[first..], size - first, piece)
-  } else {
-    prove text[size..] == text
-    prove spells(pieces + [piece], next + 1, text[piece_size(text)..], 0)
   }
 }
 
@@ -84,29 +80,6 @@ spec fn end_of_fit(pieces: [Piece], next: Int, path: [u8], at: Int) -> Int {
   }
 }
 
-proof fn two_stars_are_one(written: [u8], text: [u8]) {
-  require written.size >= 2, written[0] == '*', written[1] == '*'
-  claim matches(written, text) == matches(written[1..], text)
-
-  if text.size > 0 { two_stars_are_one(written, text[1..]) }
-}
-
-proof fn stars_are_one(written: [u8], text: [u8]) {
-  require written.first() == '*'
-  claim matches(written, text)
-    == (matches(written[stars_size(written)..], text)
-      or (text.size > 0 and matches(written, text[1..])))
-
-  if written.get(1) == '*' {
-    two_stars_are_one(written, text)
-    if text.size > 0 { two_stars_are_one(written, text[1..]) }
-    stars_are_one(written[1..], text)
-    prove written[1..][stars_size(written[1..])..] == written[stars_size(written)..]
-  } else {
-    prove stars_size(written) == 1
-  }
-}
-
 // One step of `matches`, in terms of the piece that's written first.
 proof fn matches_by_piece(piece: Piece, written: [u8], path: [u8], at: Int, end: Int) {
   require describes(piece, written), 0 <= at <= end <= path.size
@@ -118,12 +91,6 @@ proof fn matches_by_piece(piece: Piece, written: [u8], path: [u8], at: Int, end:
     } else {
       at < end and piece.holds(path[at]) and matches(rest, path[at + 1..end])
     }
-
-  if at < end { prove path[at..end][1..] == path[at + 1..end] }
-  if piece is :star { stars_are_one(written, path[at..end]) }
-  if piece is :set(ranges) and at < end {
-    prove ranges_hold(ranges, path[at]) == piece.holds(path[at])
-  }
 }
 
 proof fn match_fits(pieces: [Piece], next: Int, written: [u8], path: [u8], at: Int, end: Int) {
@@ -168,26 +135,13 @@ proof fn fits_as_written(pieces: [Piece], written: [u8], path: [u8]) {
   require spells(pieces, 0, written, written.size)
   claim fits(pieces, 0, path, 0) == matches_within(written, path)
 
-  if fits(pieces, 0, path, 0) {
-    fit_matches(pieces, 0, written, path, 0)
-    prove matches(written, path[..end_of_fit(pieces, 0, path, 0)])
-  }
+  if fits(pieces, 0, path, 0) { fit_matches(pieces, 0, written, path, 0) }
 
   prove every end in 0..=path.size {
     if ends_a_name(path, end) and matches(written, path[..end]) { fits(pieces, 0, path, 0) }
   } by {
     match_fits(pieces, 0, written, path, 0, end)
   }
-}
-
-// Pieces that aren't stars take one byte each.
-proof fn passes_over(pieces: [Piece], next: Int, later: Int, path: [u8], at: Int) {
-  require 0 <= next <= later <= pieces.size, fits(pieces, next, path, at)
-  require every between in next..later { pieces[between] is not :star }
-  claim fits(pieces, later, path, at + later - next)
-  decreases later - next
-
-  if next < later { passes_over(pieces, next + 1, later, path, at + 1) }
 }
 
 // A later star can take whatever an earlier one could.
@@ -198,11 +152,7 @@ proof fn reaches_star(pieces: [Piece], star: Int, later: Int, path: [u8], at: In
   claim fits(pieces, later, path, at + later - star - 1)
   decreases path.size - at
 
-  if fits(pieces, star + 1, path, at) {
-    passes_over(pieces, star + 1, later, path, at)
-  } else {
-    reaches_star(pieces, star, later, path, at + 1)
-  }
+  if not fits(pieces, star + 1, path, at) { reaches_star(pieces, star, later, path, at + 1) }
 }
 
 // A star's run can only end at the byte that's written after it.
@@ -219,12 +169,7 @@ pub proof fn literal_matches_itself(written: [u8], text: [u8]) {
   require is_literal(written)
   claim matches(written, text) == (written == text)
 
-  if written.size > 0 {
-    prove written[0..] == written
-    prove not starts_with_set(written) and written[0] != '*'
-    prove every at in 0..written.size - 1 { written[1..][at..] == written[at + 1..] }
-    if text.size > 0 { literal_matches_itself(written[1..], text[1..]) }
-  }
+  if written.size > 0 and text.size > 0 { literal_matches_itself(written[1..], text[1..]) }
 }
 
 // No key is missed: a star and an ending, as in *.pem, cover each file that ends so, whatever comes
@@ -233,15 +178,9 @@ pub proof fn star_misses_nothing(start: [u8], ending: [u8]) {
   require is_literal(ending)
   claim matches(['*'] + ending, start + ending), matches_within(['*'] + ending, start + ending)
 
-  prove (['*'] + ending)[1..] == ending
-
   if start.is_empty() {
     literal_matches_itself(ending, ending)
-    prove start + ending == ending
   } else {
     star_misses_nothing(start[1..], ending)
-    prove (start + ending)[1..] == start[1..] + ending
   }
-
-  prove (start + ending)[..(start + ending).size] == start + ending
 }
