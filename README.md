@@ -43,12 +43,40 @@ To build that tree after the preview, add `--out` and a folder that doesn't exis
 - `--hotels` is a CSV file with the columns `property` and `region`.
 - `--marks` is optional, and lists the files that belong to one property, in a CSV file with the
   columns `property` and `path`. A path names a file, or a folder for all the files below it, and
-  has no wildcards. Quoted or not, it covers both what it names as it's written, spaces and all, and
+  may have wildcards. Quoted or not, it covers both what it names as it's written, spaces and all, and
   what it names once it's trimmed. The property `*` means each hotel that has the path.
 
 It exits with 0 on success, 1 if it couldn't do the job, and 2 for a wrong command line. A made-up
 chain of 9,000 hotels, with 580,000 files and 1 GB, took about 20 seconds and 120 MB. Very
 many small regions are slower: 900 regions with 20 files of their own each add about 6 seconds.
+
+## Wildcards in marks
+These marks keep every hotel's keys, oslo's pool photos, and all that's in the folders `staff-1` to
+`staff-3`:
+
+```text
+property,path
+*,*.pem
+oslo,photos/pool*.jpg
+*,staff-[1-3]/
+```
+
+- `*` stands for any run of characters, or none, including slashes and leading dots. So `*.pem` covers
+  `key.pem` and `certs/old/.wifi.pem`.
+- A set, such as `[abc]`, `[1-3]` or `[0-9a-f]`, stands for one of its characters. It holds ASCII
+  letters, digits, and ranges between two of those, in ASCII order. A backward range holds nothing.
+- Every other character stands for itself, including `?`, a backslash, and a bracket that isn't part
+  of such a set.
+- Case matters, and the match is against the whole path from the top of the site, or that of a folder
+  above the file. So `*.pem` covers neither `ROOT.PEM` nor `key.pem.txt`.
+- A row also covers what it spells out. So `key[1].pem` covers a file with that very name, as well as
+  `key1.pem`.
+- A row that covers no file is refused. With `--layered`, it has to cover one that a hotel is served.
+- The property column has no wildcards, other than a lone `*`.
+
+With 6,000 hotels and 384,000 files, twenty wildcard rows for `*`, or one for each hotel, added under
+a tenth of a second. Each wildcard row for `*` is tried on every different path, so 6,000 of those on
+6,000 paths added a second.
 
 ## Tidying a tree, and moving hotels
 With `--layered FILE`, the first argument is a layered tree, and FILE is the list of hotels that the
@@ -184,10 +212,11 @@ printed or written. src/rules.stet has their exact words.
   rightly as new, gone or changed, and as dropped or not. Gathering those names, and sorting and
   printing the lines, is only tested.
 
-**Proved of the marks,** once their list has been read: a mark covers the file that its path names,
-as written or once trimmed, or every file at any depth in such a folder, in its hotel or with `*` in
-all of them. No other file gets marked, nothing else changes, and the marks are refused exactly when
-one of them covers no file.
+**Proved of the marks,** once their list has been read: a mark covers each file that its path spells
+out or its wildcards match, as written or once trimmed, and every file at any depth in such a folder,
+in its hotel or with `*` in all of them. No other file gets marked, nothing else changes, and the marks
+are refused exactly when one of them covers no file. `matches` in src/wildcards.stet says what stars and
+sets match. Matching a path always ends, but that it's quick is only tested.
 
 **Proved of permissions,** for one file or folder at a time:
 - It stands in the way of a build exactly when the two rules above say so.
