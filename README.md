@@ -74,9 +74,10 @@ oslo,photos/pool*.jpg
 - A row that covers no file is refused. With `--layered`, it has to cover one that a hotel is served.
 - The property column has no wildcards, other than a lone `*`.
 
-With 6,000 hotels and 384,000 files, twenty wildcard rows for `*`, or one for each hotel, added under
-a tenth of a second. Each wildcard row for `*` is tried on every different path, so 6,000 of those on
-6,000 paths added a second.
+With 6,000 hotels and 384,000 files, mostly at the same paths, twenty wildcard rows for `*`, or one for
+each hotel, added under a tenth of a second. But each wildcard row for `*` is tried on every different
+path. Where no two hotels shared a path, twenty such rows added up to 2 seconds, and 6,000 added over a
+minute. So if a row is about one hotel, name that hotel.
 
 ## Tidying a tree, and moving hotels
 With `--layered FILE`, the first argument is a layered tree, and FILE is the list of hotels that the
@@ -189,9 +190,11 @@ For a request for PATH, the server tries the layers `properties/PROPERTY`, `regi
 a folder at either name means nothing.
 
 ## How sure it is
-**Proved of the whole plan,** for any hierarchy and every path. These start from what was read: which
-hotel has which version of each file, and which files are marked. They end at the plan, before it's
-printed or written. src/rules.stet has their exact words.
+The proofs start from what was read, and end at the plan. So it's only tested that the lists and the
+files are read rightly, that every hotel, its region and every mark reach the planner, and that the
+preview and the built tree match the plan. Below, a file's "version" means its bytes.
+
+**Proved of the whole plan,** for any hierarchy and every path (src/rules.stet has the exact words):
 - Every hotel gets the version that it had, or nothing if it had none.
 - A marked file has a copy in its own property's layer, and no shared copy is made from it.
 - Each copy is made from a hotel below its layer that has that version, and for a shared copy that
@@ -200,39 +203,49 @@ printed or written. src/rules.stet has their exact words.
   and markers for any path.
 - Each layer has the folder name that the server looks for, and a property's own copy has the
   permissions that were worked out for its file.
-- Working out the plan doesn't panic, unless memory runs out. The audit below accepts exactly the
-  plans that keep the first two rules, and so accepts this one if no two hotels have the same name.
+- Working out the plan doesn't crash, unless memory runs out.
+- The audit that every run makes (see below) accepts exactly the plans that meet the first two points
+  of this list. It accepts this plan, as long as no two hotels have the same name.
 
 **Proved with `--layered`,** once the tree has been listed and its copies read:
-- The plan that's built, with the new list, serves every hotel the version that the old tree and list
-  serve it, or nothing if they serve none, even if it moves.
+- The plan that's built serves every hotel the version that the old tree serves it, or nothing if that
+  serves none, even if the hotel moves. That the old tree goes by the `--layered` list, and the plan by
+  the `--hotels` list, is only tested.
 - The search for a name that's both a file and a folder finds one exactly when a site has one.
 - The moves are exactly the hotels whose region differs.
-- Given each tree's copies and markers by name, the changes are exactly the names that differ, each
-  rightly as new, gone or changed, and as dropped or not. Gathering those names, and sorting and
-  printing the lines, is only tested.
+- Comparing the two trees finds exactly the copies and markers that differ, and rightly calls each new,
+  gone or changed, and dropped or not. A copy that can't be read counts as dropped. Listing each tree's
+  copies and markers for that comparison is only tested.
 
-**Proved of the marks,** once their list has been read: a mark covers each file that its path spells
-out or its wildcards match, as written or once trimmed, and every file at any depth in such a folder,
-in its hotel or with `*` in all of them. No other file gets marked, nothing else changes, and the marks
-are refused exactly when one of them covers no file. `matches` in src/wildcards.stet says what stars and
-sets match. Matching a path always ends, but that it's quick is only tested.
+**Proved of the marks,** once their list has been read:
+- A row marks each file that its path spells out or its wildcards match, as written or once trimmed,
+  and every file below such a folder. It does so in its own hotel, or with the property `*`, in all of
+  them. `matches` in src/wildcards.stet says what stars and sets match.
+- No other file gets marked, and nothing else changes.
+- The marks are refused exactly when one of them covers no file.
+- Matching a path always ends. That it's quick is only tested.
 
 **Proved of permissions,** for one file or folder at a time:
-- It stands in the way of a build exactly when the two rules above say so.
-- If it doesn't, whoever could read or enter it, other than as its owner, still has that permission
-  once the tree's owner and group replace its own. That leaves out root, and for a folder, whoever
-  builds. Being in just the tree's group gives what it did before, or where there's an access list,
-  what the others had.
-- A folder that the group or the others can't enter takes away all their permissions and no one
-  else's, and two files' permissions combine as NOTES.md says.
+- It stands in the way of a build exactly when the two rules in "Building as the server's group" say so.
+- If it doesn't, whoever could read or enter it still can under the tree's owner and group. This says
+  nothing of its old owner, of root, or for a folder, of whoever builds.
+- Being in just the tree's group gives what it did before, or where there's an access list, what the
+  others had.
+- If the group or the others can't enter a folder, they get no permissions on what's in it, and nobody
+  else loses any.
+- Two files' permissions combine for a shared copy as NOTES.md says.
 
 Applying those steps to the right folders and files is only tested, and so are each shared copy's
 result, finding access lists, and working out the tree's owner and group.
 
-**Proved of a run:** no file is written without `--out`. The builder is only ever given the planner's
-plan for the chain that was read, and only after that plan's preview has been printed. A run with
-`--out` succeeds exactly when the builder did. What the preview says and the builder writes is only tested.
+These don't say that a private file stays private. A shared copy is public if any of the files that it
+replaces was. And someone whom an access list or another group's permissions shut out of a public file
+can read its copy.
+
+**Proved of a run:**
+- No file is written without `--out`.
+- Only the plan for the sites that were read is ever built, and only after its preview has been printed.
+- Once the build has succeeded, the run exits with 0. That a run which fails exits with 1 is only tested.
 
 **Checked on every run:**
 - Before the preview, an audit looks up every hotel's paths in the whole plan and compares them with
