@@ -7,13 +7,13 @@ import ./main
 const from_sites = "sites --hotels hotels.csv --marks marks.csv --out new"
 const from_tree = "{from_sites} --layered hotels.csv"
 
-// Builds once for each of the run's file operations, with the rename made just before that one, and
-// passes each result to `check`. The names are within sites/.
+// Runs the command once for each of its file operations, with the rename made just before that one,
+// and passes each result to `check`. The names are within sites/.
 fn at_every_moment(command: Str, from: Str, to: Str, check: fn(CommandResult)) {
   sites = io.Folder.open_to_edit("sites")
   var operation = 1
   loop {
-    (built, renamed) = sim.pause_at_file_operation(
+    (run, renamed) = sim.pause_at_file_operation(
       operation,
       1m,
       () => run_command(command),
@@ -21,11 +21,19 @@ fn at_every_moment(command: Str, from: Str, to: Str, check: fn(CommandResult)) {
     )
 
     if renamed is none { return }
-    check(built)
+    check(run)
     io.remove_tree("new")
     sites.rename(to, from)
     operation += 1
   }
+}
+
+// The run names the old or the new name, or something above or below it.
+fn says_what_changed(run: CommandResult, from: Str, to: Str) -> Bool {
+  name = run.stderr.strip_prefix("hoist: sites/")?.strip_suffix(" changed during the run\n")
+    else return false
+  run.exit_code == 1
+    and [from, to].any(end => "{end}/".starts_with("{name}/") or name.starts_with("{end}/"))
 }
 
 test "a page that's moved during a build is kept, or nothing is built" with scenarios {
@@ -46,8 +54,74 @@ test "a page that's moved during a build is kept, or nothing is built" with scen
         files = io.Folder.open_to_read("new/properties/h0/files")
         expect files.exists("menu/wine.html") or files.exists(moved)
       } else {
-        expect built.exit_code == 1 and not io.exists("new")
+        expect says_what_changed(built, "{site}/{from}", "{site}/{to}") and not io.exists("new")
       }
+    })
+  })
+}
+
+// The rest tries every kind of rename within one site or layer.
+
+const site_files: List<Text> = ["h0/a", "h0/m/b", "h0/m/n/c", "h0/z/d", "h1/a", "h1/m/b"]
+
+// The chain's copies show whether h0's own layer was read whole.
+const tree_files: List<Text> = [
+  "chain/files/a",
+  "chain/files/m/b",
+  "chain/files/m/c",
+  "properties/h0/files/a",
+  "properties/h0/files/m/b",
+  "properties/h0/hidden/m/c",
+  "properties/h1/.keep",
+  "regions/north/.keep",
+]
+
+// Each is from a file or a folder below `top`, to a new name in any folder that it can go in. The
+// name may be listed first or last.
+fn renames_within(top: Str) -> List<(Text, Text)> {
+  entries = io.Folder.open_to_read("sites").walk(top, _ => true)
+  folders = ["{top}"] + entries.filter_map(entry => if entry.stat.kind is :folder {
+    "{top}/{entry.name}"
+  } else {
+    none
+  })
+
+  var renames = List<(Text, Text)>()
+  for entry in entries {
+    from = "{top}/{entry.name}"
+    for folder in folders {
+      if "{folder}/".starts_with("{from}/") { continue }
+      for name in Set.of(["0", "zz", from.cut_last('/').1 else ""]) {
+        to = "{folder}/{name}"
+        if not entries.any(other => "{top}/{other.name}" == to) { renames.push((from, to)) }
+      }
+    }
+  }
+
+  renames
+}
+
+test "a run sees a site or a layer as it was before a rename or after it, or says what changed"
+    with scenarios {
+  set_time_limit(300s)
+  (command, files, top) =
+    each((from_sites, site_files, "h0"), (from_tree, tree_files, "properties/h0"))
+  preview = command.replace(" --out new", "")
+  scenarios.run(main.main, autostart: false, () => {
+    write_file("hotels.csv", "property,region\nh0,north\nh1,north\n")
+    write_file("marks.csv", "property,path\n")
+
+    // No two files are the same size, so the preview tells them apart.
+    for at, name in files { write_file("sites/{name}", "x".repeat(at)) }
+    sites = io.Folder.open_to_edit("sites")
+    renames = renames_within(top)
+    (from, to) = renames[each(0..renames.size)]
+    before = run_command(preview)
+    sites.rename(from, to)
+    after = run_command(preview)
+    sites.rename(to, from)
+    at_every_moment(preview, from, to, run => {
+      expect run == before or run == after or says_what_changed(run, from, to)
     })
   })
 }
