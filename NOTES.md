@@ -24,6 +24,8 @@
 10. Every file that a wildcard matches is marked, just as if it had a row of its own.
 11. A list of marks without wildcards gives the answers that it would if there were no such thing, and
     as fast. Many stars in one path don't make a run hang.
+12. One rename or move within a site or a layer never silently loses a file. The tree has it under its
+    old or its new name, or else the run exits with 1, says what changed, and builds nothing.
 
 ## Other rules that a user would notice
 - Each layer has its copies in `files/PATH`, and its markers, which are empty files, in `hidden/PATH`.

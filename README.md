@@ -183,6 +183,27 @@ These limits remain:
 - The tree's owner and group are worked out by Linux's usual rule, so they may be misjudged on a disk
   that assigns its own, such as one that's mounted with `grpid`.
 
+## Edits during a run
+If a file or a folder is renamed or moved within one site, or within one layer, the new tree has it under
+its old or its new name. Or else the run exits with 1, builds nothing, and names what changed:
+
+    hoist: sites/oslo/menus changed during the run
+
+Then just run it again. Adding or removing a file may stop a run in the same way. To notice all that, each
+site or layer is listed twice, which makes a run about a tenth slower.
+
+But a run takes no snapshot, so these edits can still be missed, with no warning:
+- A move from one site or layer to another, or into one from anywhere else. The new tree may then have
+  the file in both places, or in neither.
+- Several renames or moves in one site or layer, such as a move there and back, or two names that are
+  swapped, even in one step.
+- A file that's added after its site or layer was listed. The new tree doesn't have it.
+- A file that's edited, replaced, moved or removed after it was read, unless a copy has yet to be made
+  from it. The new tree has it as it was. One that's being written is taken as far as it has got.
+- A change of permissions or owners, after they were looked at.
+
+So if you can, don't edit the sites during a run.
+
 ## Serving the new tree
 For a request for PATH, the server tries the layers `properties/PROPERTY`, `regions/REGION` and
 `chain`, in that order. If the layer has a file at `files/PATH`, it serves that. If it has a file at
@@ -266,9 +287,12 @@ can read its copy.
 - Who can use the built tree. Chains with drawn owners, groups, modes and umasks are built as root on
   a simulated disk, and people's rights to each copy are compared with their rights before. A script
   tries set-group-ID folders, access lists and default lists on a real disk, if it's run as root.
+- That one rename or move loses nothing. Each that's possible within a small site and a small layer is
+  made before each of a preview's file operations in turn, and a few before each of a build's. A script
+  times some into runs on a real disk.
 - That no layer needs one name as both a file and a folder. If one did, the build would be refused.
 - That the tree appears whole or not at all after a kill, a power cut or a disk failure.
 - The other rules in NOTES.md, such as how ties are broken.
 
-**Assumed:** files with the same size and SHA-256 have the same bytes, and a layered tree isn't
-edited while it's being read.
+**Assumed:** files with the same size and SHA-256 have the same bytes, and none of the edits that can be
+missed is made during a run.

@@ -7,3 +7,5 @@ limits src/main.stet
   may read anything
   may edit $--out
   only src/builder may use ProcessControl.umask
+  // A bare walk can miss what's moved meanwhile.
+  only src/listing may use io.Folder.walk

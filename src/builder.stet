@@ -7,6 +7,7 @@ import system { EntryMetadata }
 import unix { FileInfo, Process, ProcessControl }
 import ./chain { Chain, Content }
 import ./layers { Copy, Plan }
+import ./listing { as_listed }
 import ./permissions { Owners }
 import ./problem { Problem }
 import ./sites
@@ -102,9 +103,7 @@ fn Source.add_piece(edit self, edit bytes: List<u8>) -> Bool {
     return true
   }
 
-  if sites.content_of(@hash) != @expected {
-    fail Problem { message: "{@file.name} changed during the run" }
-  }
+  if sites.content_of(@hash) != @expected { fail listing.changed(@file.name) }
 
   false
 }
@@ -118,9 +117,7 @@ fn open_up(out: Path) {
 
   // Whoever can write beside the tree may have put a private folder, or a link to one, in its
   // place.
-  if top.list_names() != ["chain", "properties", "regions"] {
-    fail Problem { message: "{out} changed during the run" }
-  }
+  if top.list_names() != ["chain", "properties", "regions"] { fail listing.changed("{out}") }
 
   file_details.set_metadata(top, mode: mode | folder_mode)
   top.sync()
@@ -147,7 +144,7 @@ pub fn build(plan: Plan, chain: Chain, sites_folder: io.Folder, out: Path) {
       :marker(name) => :file(name, EntryMetadata { mode: marker_mode })
       :file(name, path, file) => {
         copying = Source {
-          file: sites_folder.open(chain.location(file.source, path)),
+          file: as_listed(() => sites_folder.open(chain.location(file.source, path))),
           expected: chain.contents[file.version],
         }
 

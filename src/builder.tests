@@ -32,9 +32,8 @@ test "a file that changes after it was compared stops the build" {
 }
 
 test "a file that's gone after it was compared stops the build" {
-  expect build_page("Welcome", () => io.remove("sites/bergen/index.html")) fails io.Error {
-    reason: :missing,
-    ..,
+  expect build_page("Welcome", () => io.remove("sites/bergen/index.html")) fails Problem {
+    message: "sites/bergen/index.html changed during the run",
   }
 
   expect io.list_names(".") == ["sites"]

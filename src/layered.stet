@@ -3,6 +3,7 @@ import io
 import system
 import ./chain { Chain, Content }
 import ./hierarchy
+import ./listing { as_listed }
 import ./old_tree { OldCopy, OldLayer, OldProperty, OldTree }
 import ./permissions { Owners }
 import ./problem { Problem }
@@ -39,10 +40,9 @@ fn refuse_missing_layers(top: io.Folder, today: [hierarchy.Region]) {
 const misplaced = "is outside the layers' files and hidden folders"
 const unlisted = "isn't a layer in the --layered list"
 
-// Returns which of the wanted folders are there. Anything else would be left out of the new tree,
-// so it's refused, unless its name starts with a dot.
-fn folders_in(folder: io.Folder, wanted: Set<Text>, complaint: Str) -> List<Text> {
-  var found = List<Text>()
+// Anything but the wanted folders would be left out of the new tree, so it's refused, unless its
+// name starts with a dot.
+fn refuse_others(folder: io.Folder, wanted: Set<Text>, complaint: Str) {
   for entry in folder.list() {
     is_wanted = wanted.has(entry.name)
     if not is_wanted and entry.name.starts_with(".") { continue }
@@ -51,11 +51,7 @@ fn folders_in(folder: io.Folder, wanted: Set<Text>, complaint: Str) -> List<Text
       reason = if is_wanted { "isn't a folder" } else { complaint }
       fail Problem { message: "{folder.name_of(entry.name)} {reason}" }
     }
-
-    found.push(entry.name)
   }
-
-  found
 }
 
 const top_folders: Set<Text> = Set.of(["chain", "regions", "properties"])
@@ -67,27 +63,22 @@ type Found { copies: List<OldCopy> = [], ways: List<Way> = [] }
 // Opens no file. `way` leads to the folder that the layer is in.
 fn Found.list_layer(edit self, top: io.Folder, name: Str, way: Way, to_build: Owners?) -> OldLayer {
   folder = top.subfolder(name)
-  present = folders_in(folder, layer_folders, misplaced)
+  refuse_others(folder, layer_folders, misplaced)
+
+  // The copies and the markers are listed together, since a file may be moved between them.
+  entries = listing.list(folder, path => path.starts_with("."))
   var layer = OldLayer { folder: name }
-  if present.has("files") {
-    sites.each_file(
-      folder.subfolder("files"),
-      way.into(folder, to_build),
-      to_build,
-      (entry, above) => {
-        path = entry.name
+  sites.each_file(folder, entries, way, to_build, (entry, above) => {
+    match entry.name.cut('/') {
+      ("files", some(path)) => {
         layer.copies[path] = @copies.size
         @copies.push(OldCopy { name: "{name}/files/{path}", path, size: entry.stat.size })
         @ways.push(above)
-      },
-    )
-  }
-
-  if present.has("hidden") {
-    sites.each_file(folder.subfolder("hidden"), Way {}, none, (entry, _) => {
-      layer.markers.add(entry.name)
-    })
-  }
+      }
+      ("hidden", some(path)) => layer.markers.add(path)
+      else => fail listing.changed(folder.name_of(entry.name))
+    }
+  })
 
   layer
 }
@@ -95,11 +86,11 @@ fn Found.list_layer(edit self, top: io.Folder, name: Str, way: Way, to_build: Ow
 // Returns the tree with none of its copies read yet, and the way to each one's folder.
 fn list_tree(top: io.Folder, today: [hierarchy.Region], to_build: Owners?) -> (OldTree, List<Way>) {
   refuse_missing_layers(top, today)
-  _ = folders_in(top, top_folders, misplaced)
+  refuse_others(top, top_folders, misplaced)
   regions_folder = top.subfolder("regions")
   properties_folder = top.subfolder("properties")
-  _ = folders_in(regions_folder, Set.of(today.map(region => copy region.name)), unlisted)
-  _ = folders_in(properties_folder, hotels_in(today), unlisted)
+  refuse_others(regions_folder, Set.of(today.map(region => copy region.name)), unlisted)
+  refuse_others(properties_folder, hotels_in(today), unlisted)
 
   into_top = Way {}.into(top, to_build)
   into_regions = into_top.into(regions_folder, to_build)
@@ -138,7 +129,8 @@ fn read_served(
     for _, id in served {
       edit stored = tree.copies[id]
       if stored.file is none {
-        stored.file = sites.read_file(top.open(stored.name), ways[id], to_build, edit versions)
+        stored.file =
+          sites.read_file(as_listed(() => top.open(stored.name)), ways[id], to_build, edit versions)
       }
     }
   }
@@ -154,7 +146,7 @@ fn read_unserved(top: io.Folder, edit tree: OldTree, edit versions: Map<Content,
 
   for edit stored in tree.copies {
     if stored.file is not none or not served.has((stored.path, stored.size)) { continue }
-    file = top.open(stored.name) catch io.Error { reason: :denied, .. } {
+    file = as_listed(() => top.open(stored.name)) catch io.Error { reason: :denied, .. } {
       message =
         "can't read {top.name_of(stored.name)}, which nobody is served, so it counts as dropped"
       Log.line("hoist: {system.unquoted_line(message)}")

@@ -11,6 +11,7 @@ const from_tree = "{from_sites} --layered hotels.csv"
 // and passes each result to `check`. The names are within sites/.
 fn at_every_moment(command: Str, from: Str, to: Str, check: fn(CommandResult)) {
   sites = io.Folder.open_to_edit("sites")
+  replaced: List<u8>? = if sites.exists(to) { sites.read(to) } else { none }
   var operation = 1
   loop {
     (run, renamed) = sim.pause_at_file_operation(
@@ -24,6 +25,7 @@ fn at_every_moment(command: Str, from: Str, to: Str, check: fn(CommandResult)) {
     check(run)
     io.remove_tree("new")
     sites.rename(to, from)
+    if replaced is some(bytes) { sites.save(to, bytes) }
     operation += 1
   }
 }
@@ -39,8 +41,11 @@ fn says_what_changed(run: CommandResult, from: Str, to: Str) -> Bool {
 test "a page that's moved during a build is kept, or nothing is built" with scenarios {
   set_time_limit(120s)
   (command, site) = each((from_sites, "h0"), (from_tree, "properties/h0/files"))
-  (from, to, moved) =
-    each(("menu", "menus", "menus/wine.html"), ("menu/wine.html", "wine.html", "wine.html"))
+  (from, to, moved) = each(
+    ("menu", "menus", "menus/wine.html"),
+    ("menu/wine.html", "wine.html", "wine.html"),
+    ("menu/wine.html", "a0.jpg", "a0.jpg"),
+  )
   scenarios.run(main.main, autostart: false, () => {
     write_file("hotels.csv", "property,region\nh0,north\n")
     write_file("marks.csv", "property,path\n")
@@ -52,7 +57,9 @@ test "a page that's moved during a build is kept, or nothing is built" with scen
     at_every_moment(command, "{site}/{from}", "{site}/{to}", built => {
       if built.exit_code == 0 {
         files = io.Folder.open_to_read("new/properties/h0/files")
-        expect files.exists("menu/wine.html") or files.exists(moved)
+        expect ["menu/wine.html", moved].any(
+          name => files.exists(name) and files.read_text(name) == "menu/wine.html"
+        )
       } else {
         expect says_what_changed(built, "{site}/{from}", "{site}/{to}") and not io.exists("new")
       }

@@ -4,6 +4,7 @@ import io
 import sha256 { Sha256 }
 import ./chain { Chain, Content, Hotel, Region, SiteFile }
 import ./hierarchy
+import ./listing { as_listed }
 import ./permissions { Access, Mode, Need, Owners, Reliance }
 import ./problem { Problem }
 import ./votes { Version }
@@ -92,16 +93,22 @@ pub fn refuse_special(folder: io.Folder, entry: io.Entry) {
   }
 }
 
-// Visits each file below `top`, with the way to the folder that it's in. `way` leads to the folder
-// above `top`.
-pub fn each_file<E>(top: io.Folder, way: Way, tree: Owners?, visit: fn(io.Entry, Way) fails E) {
+// Visits each file in the listing of `top`, with the way to the folder that it's in. `way` leads to
+// the folder above `top`.
+pub fn each_file<E>(
+  top: io.Folder,
+  entries: [io.Entry],
+  way: Way,
+  tree: Owners?,
+  visit: fn(io.Entry, Way) fails E,
+) {
   var folders = Map<Text, Way>()
   folders[""] = way.into(top, tree)
-  for entry in top.walk(enter: _ => true) {
+  for entry in entries {
     refuse_special(top, entry)
     above = folders.get(folder_above(entry.name)) else panic("a folder comes before what's in it")
     if entry.stat.kind is :folder {
-      folders[entry.name] = above.into(top.subfolder(entry.name), tree)
+      folders[entry.name] = above.into(as_listed(() => top.subfolder(entry.name)), tree)
     } else {
       visit(entry, above)
     }
@@ -130,9 +137,16 @@ fn read_hotel(
 ) -> Hotel {
   site = sites.subfolder(name)
   var files = Map<Text, SiteFile>()
-  each_file(site, Way {}.into(sites, tree), tree, (entry, above) => {
-    files[entry.name] = read_file(site.open(entry.name), above, tree, edit versions)
-  })
+  each_file(
+    site,
+    listing.list(site, _ => false),
+    Way {}.into(sites, tree),
+    tree,
+    (entry, above) => {
+      files[entry.name] =
+        read_file(as_listed(() => site.open(entry.name)), above, tree, edit versions)
+    },
+  )
 
   Hotel { name, files }
 }

@@ -30,6 +30,7 @@ for source, site, old, new in edits:
         os.rename(f"{site}/{new}", f"{site}/{old}")
         if run.returncode != 0:
             assert run.returncode == 1 and not os.path.exists("new"), error
+            assert error.startswith(f"hoist: {site}/") and "changed" in error, error
             continue
 
         assert "wine.html  (4 bytes" in preview, f"moving {site}/{old} lost the page"
