@@ -6,6 +6,10 @@ import ./samples { SamplePath }
 // Each file's contents, by its name in the new tree, such as chain/files/page.html.
 pub type Tree = Map<Text, Text>
 
+// For each copy, by its name, the hotels at which it can be read by someone who couldn't read the
+// file that it replaces.
+pub type Opened = Map<Text, List<Text>>
+
 // A layer's folder, the hotels that look in it, and the layers that they look in next.
 data Level { folder: Text, hotels: List<Hotel>, above: List<Text> }
 
@@ -83,12 +87,23 @@ fn exception(tree: Tree, level: Level, path: Str) -> Text? {
   "{if text is none { "hides" } else { "replaces" }} the copy in {above}"
 }
 
-fn exceptions_section(tree: Tree, chain: Chain) -> Text {
+fn privacy_exception(opened: Opened, level: Level, path: Str) -> Text? {
+  names = try opened.get("{level.folder}/files/{path}")
+  first = try level.hotels.first_where(hotel => names.has(hotel.name))
+  "is less private than the file in {names.size.with_noun("hotel", "hotels")} (first: {first.name})"
+}
+
+fn exceptions_section(tree: Tree, chain: Chain, opened: Opened) -> Text {
   var out = ""
   for path in sorted_paths() {
-    lines = levels(chain)
-      .filter_map(level => exception(tree, level, path).map(note => "    {level.folder} {note}\n"))
-    if not lines.is_empty() { out.add("  {path}\n{lines.join("")}") }
+    var lines = ""
+    for level in levels(chain) {
+      for found in [exception(tree, level, path), privacy_exception(opened, level, path)] {
+        if found is some(note) { lines.add("    {level.folder} {note}\n") }
+      }
+    }
+
+    if lines != "" { out.add("  {path}\n{lines}") }
   }
 
   if out == "" { "No exceptions\n" } else { "Exceptions\n{out}" }
@@ -110,8 +125,9 @@ fn totals_section(tree: Tree, chain: Chain) -> Text {
   "Before: {before}, {bytes(sizes.sum())}\nAfter:  {totals_of(tree)}\n"
 }
 
-pub fn preview_of(tree: Tree, chain: Chain) -> Text {
-  "{tree_section(tree, chain)}\n{exceptions_section(tree, chain)}\n{totals_section(tree, chain)}"
+pub fn preview_of(tree: Tree, chain: Chain, opened: Opened = Opened()) -> Text {
+  exceptions = exceptions_section(tree, chain, opened)
+  "{tree_section(tree, chain)}\n{exceptions}\n{totals_section(tree, chain)}"
 }
 
 fn path_of(name: Str) -> Str? { name.cut_text("/files/").1 }
@@ -145,10 +161,10 @@ fn changes_section(before: Tree, today: Map<Text, Text>, after: Tree, chain: Cha
   if out == "" { "No changes\n" } else { "Changes\n{out}" }
 }
 
-pub fn layered_preview_of(before: Tree, today: Map<Text, Text>, after: Tree, chain: Chain) -> Text {
+pub fn layered_preview_of(before: Tree, today: Map<Text, Text>, after: Tree, chain: Chain, opened: Opened = Opened()) -> Text {
   sections: List<Text> = [
     tree_section(after, chain),
-    exceptions_section(after, chain),
+    exceptions_section(after, chain, opened),
     changes_section(before, today, after, chain),
     "Before: {totals_of(before)}\nAfter:  {totals_of(after)}\n",
   ]

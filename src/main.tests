@@ -6,7 +6,7 @@ import server/scenarios {
   run_command, set_disk_fault, start_command, write_file,
 }
 import unix { Process }
-import ./described { Tree }
+import ./described { Opened, Tree }
 import ./edited { EditedTree }
 import ./people { Label, Person, Right, label_of, root, set_label, staff, www_data }
 import ./permissions { Mode }
@@ -575,6 +575,27 @@ fn originals_by_copy(tree: Tree, chain: Chain) -> Map<Text, List<Text>> {
   originals
 }
 
+// Finds where someone who's in the tree's group, or in none, can now read what they couldn't. With
+// a layered tree, `served` has the old copy that each hotel's file was.
+fn opened_by_build(chain: Chain, group: Int, served: Map<Text, Text> = Map()) -> Opened {
+  before = people.labels("sites")
+  after = people.labels("new")
+  var opened = Opened()
+  for name, originals in originals_by_copy(built_tree(), chain) {
+    for original in originals {
+      file = original.trim_prefix("sites/")
+      was = "sites/{served.get(file) else file}"
+      if [Person { groups: [group] }, Person { groups: [] }].any(
+        person => person.can(:reading, name, after) and not person.can(:reading, was, before)
+      ) {
+        opened.get_or_insert(name.trim_prefix("new/"), []).push(file.cut('/').0)
+      }
+    }
+  }
+
+  opened
+}
+
 fn expected_mode(modes: [Int]) -> Int {
   var expected = 0
   for bit in [0o400, 0o200, 0o100, 0o040, 0o010, 0o004, 0o001] {
@@ -595,8 +616,11 @@ test "each copy gets its permissions from just the files that it replaces" (seed
   scenarios.run(main, autostart: false, () => {
     write_chain(chain)
     usable = draw_modes(seed)
+    previewed = run_command("{command} --marks marks.csv")
     expect run_command("{command} --marks marks.csv --out new").exit_code == 0
     tree = built_tree()
+    expect previewed.stdout == described.preview_of(tree, chain, opened_by_build(chain, root))
+
     replaced = originals_by_copy(tree, chain)
     expect replaced.size == tree.count((name, _) => name.contains("/files/"))
     built = people.labels("new")
@@ -657,6 +681,8 @@ test "a build keeps people's rights, whatever the owners and umask, or is refuse
     if built.exit_code == 0 {
       check_rights(originals_by_copy(built_tree(), chain), group)
       check_folders_and_markers(group)
+      preview = described.preview_of(built_tree(), chain, opened_by_build(chain, group))
+      expect built.stdout == "{preview}Built new\n"
       expect reasons.is_empty()
     } else {
       expect built.exit_code == 1 and built.stdout == "" and io.list_names(".") == names
@@ -730,6 +756,10 @@ test "a build from a tree keeps people's rights, or is refused for a copy that's
     if reasons.is_empty() {
       expect built.exit_code == 0
       check_rights(old_copies_by_copy(drawn), group)
+      opened = opened_by_build(drawn.chain, group, drawn.served)
+      preview =
+        described.layered_preview_of(drawn.tree, drawn.today, built_tree(), drawn.chain, opened)
+      expect built.stdout == "{preview}Built new\n"
     } else {
       expect built.exit_code == 1 and built.stdout == "" and not io.exists("new")
       expect reasons.any((name, _) => built.stderr.starts_with("hoist: {name} relies on "))
