@@ -1,6 +1,9 @@
 # Notes
 
 ## Open questions about the spec
+- **Which group does a preview without `--out` count for?** There's no tree yet, so it takes each file's
+  and folder's own group to be the tree's. A build's preview can only differ where a mode shuts another
+  group out but lets the others in, such as 604 or 705, or where an access list makes it look so.
 - **Should the row `key[1].pem` still cover a file with that very name?** Its set only matches
   `key1.pem`, so by the wildcard rules alone that file would be shared, against rule 3. So a row also
   covers the file or folder that it spells out, and isn't refused if that's all it covers.
@@ -26,6 +29,8 @@
     as fast. Many stars in one path don't make a run hang.
 12. One rename or move within a site or a layer never silently loses a file. The tree has it under its
     old or its new name, or else the run exits with 1, says what changed, and builds nothing.
+13. The preview names every shared copy that lets the group or the others read a file that they couldn't
+    before.
 
 ## Other rules that a user would notice
 - Each layer has its copies in `files/PATH`, and its markers, which are empty files, in `hidden/PATH`.
@@ -69,8 +74,11 @@
   file stays private unless it's shared with one that wasn't. The group or the others can write it
   only if they could write all of them. So 600 and 644 give 644, and so do 666 and 644. Mark a file
   to keep its own.
-- The exceptions are the marked files, and each entry that replaces or hides a copy above it. A
-  marked file's line says so if the same bytes are shared from unmarked files.
+- The exceptions are the marked files, each entry that replaces or hides a copy above it, and each
+  shared copy that's less private than a file. A marked file's line says so if the same bytes are
+  shared from unmarked files.
+- Under a path, the lines are in the order of their layers. If a region's copy replaces the chain's
+  and is also less private than a file, it gets both lines, in that order.
 - `--out` can't exist yet or be inside the sites, and the folder above it has to exist and have no
   default access list. All that is checked before the preview. Every layer gets a folder, even if
   it's empty.

@@ -50,6 +50,20 @@ It exits with 0 on success, 1 if it couldn't do the job, and 2 for a wrong comma
 chain of 9,000 hotels, with 580,000 files and 1 GB, took about 20 seconds and 120 MB. Very
 many small regions are slower: 900 regions with 20 files of their own each add about 6 seconds.
 
+## Private files
+Files with the same bytes are shared whatever their permissions, and whoever could read one of them can
+read the copy. So if the group or the others can read a shared copy, and couldn't read the file of some
+hotel that's served it, the preview has an exception:
+
+```text
+Exceptions
+  k.pem
+    chain is less private than the file in 2 hotels (first: a)
+```
+
+The first hotel is by region and then name, and a file in a private folder counts as private. The tree
+is still built. To keep such a file private, mark it.
+
 ## Wildcards in marks
 These marks keep every hotel's keys, oslo's pool photos, and all that's in the folders `staff-1` to
 `staff-3`:
@@ -260,8 +274,10 @@ Applying those steps to the right folders and files is only tested, and so are e
 result, finding access lists, and working out the tree's owner and group.
 
 These don't say that a private file stays private. A shared copy is public if any of the files that it
-replaces was. And someone whom an access list or another group's permissions shut out of a public file
-can read its copy.
+replaces was. Given the permissions that were worked out, it's proved that the search for less private
+copies finds exactly those that let the group or the others read a hotel's file that they couldn't.
+Counting the hotels, picking the first and printing the line are only tested. Someone whom an access list
+or another group's permissions shut out of a public file can read its copy, and the preview may not say so.
 
 **Proved of a run:**
 - No file is written without `--out`.
@@ -285,8 +301,9 @@ can read its copy.
   the two trees' files. The new tree has to be the one that full copies give, and planning again from
   it has to show `No changes`. A script moves 2,000 hotels on a real disk.
 - Who can use the built tree. Chains with drawn owners, groups, modes and umasks are built as root on
-  a simulated disk, and people's rights to each copy are compared with their rights before. A script
-  tries set-group-ID folders, access lists and default lists on a real disk, if it's run as root.
+  a simulated disk, and people's rights to each copy are compared with their rights before, and
+  with the preview. A script tries set-group-ID folders, access lists and default lists on a real disk,
+  if it's run as root.
 - That one rename or move loses nothing. Each that's possible within a small site and a small layer is
   made before each of a preview's file operations in turn, and a few before each of a build's. A script
   times some into runs on a real disk.

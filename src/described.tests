@@ -161,7 +161,13 @@ fn changes_section(before: Tree, today: Map<Text, Text>, after: Tree, chain: Cha
   if out == "" { "No changes\n" } else { "Changes\n{out}" }
 }
 
-pub fn layered_preview_of(before: Tree, today: Map<Text, Text>, after: Tree, chain: Chain, opened: Opened = Opened()) -> Text {
+pub fn layered_preview_of(
+  before: Tree,
+  today: Map<Text, Text>,
+  after: Tree,
+  chain: Chain,
+  opened: Opened = Opened(),
+) -> Text {
   sections: List<Text> = [
     tree_section(after, chain),
     exceptions_section(after, chain, opened),

@@ -84,6 +84,16 @@ pub fn combined(a: Mode, b: Mode) -> Mode {
   ((a | b) & ~others_write) | (a & b)
 }
 
+// Returns whether the group or the others can read with `mode`, and couldn't with `than`.
+pub fn is_less_private(mode: Mode, than: Mode) -> Bool {
+  // That is, someone other than the owner can now read, whether they're in the group or not.
+  claim result == any person in [Person { user: 1, groups: [0] }, Person { user: 1, groups: [] }] {
+    person.can_read(mode) and not person.can_read(than)
+  }
+
+  mode & ~than & 0o044 != 0
+}
+
 // The rest says what those rules mean for people.
 
 pub data Person { user: Int, groups: List<Int> }
@@ -92,6 +102,11 @@ pub data Person { user: Int, groups: List<Int> }
 pub spec fn Person.rights(self, mode: Mode, owners: Owners) -> Int {
   if @user == owners.user { return (mode >> 6) & 0o7 }
   if @groups.has(owners.group) { (mode >> 3) & 0o7 } else { mode & 0o7 }
+}
+
+// The file is root's, and its group is 0.
+pub spec fn Person.can_read(self, mode: Mode) -> Bool {
+  @rights(mode, Owners { user: root, group: 0 }) & 0o4 != 0
 }
 
 // Unless it's refused, whoever could read a file or enter a folder, other than as its owner, still

@@ -5,6 +5,7 @@ import ./chain { Chain }
 import ./changes
 import ./layers { Item, Layer, Plan }
 import ./old_tree { OldTree }
+import ./privacy { Exposure, SharedCopy }
 import ./votes { Version }
 
 // A file's name may hold line breaks or terminal escapes.
@@ -59,16 +60,32 @@ fn marked_note(is_shared: Bool) -> Str {
   }
 }
 
+// Adds a line for each of the shared layer's copies that's less private than some hotel's file.
+fn add_less_private(
+  edit found: Map<Text, List<Text>>,
+  layer: Layer,
+  exposures: Map<SharedCopy, Exposure>,
+) {
+  for path, _ in layer.items {
+    exposure = exposures.get(SharedCopy { folder: layer.folder, path }) else continue
+    hotels = "{exposure.count.with_noun("hotel", "hotels")} (first: {exposure.first})"
+    found.get_or_insert(path, []).push("{layer.folder} is less private than the file in {hotels}")
+  }
+}
+
 // Returns a line for each exception, grouped by path.
 fn exceptions(plan: Plan, chain: Chain) -> Map<Text, List<Text>> {
   shared = shared_versions(plan)
+  exposures = privacy.exposures(plan, chain)
   var found = Map<Text, List<Text>>()
+  add_less_private(edit found, plan.chain, exposures)
   for at, region in plan.regions {
     for path, item in region.shared.items {
       note = departure(item, path, plan.chain) else continue
       found.get_or_insert(path, []).push("{region.shared.folder} {note}")
     }
 
+    add_less_private(edit found, region.shared, exposures)
     for position, property in region.properties {
       site = chain.regions[at].hotels[position].files
       for path, item in property.items {
