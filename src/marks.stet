@@ -1,4 +1,5 @@
 // Reads the list of files that belong to one property, and marks them.
+import unicode
 import ./chain { Chain, Hotel, Region, SiteFile }
 import ./problem
 import ./sheet
@@ -32,9 +33,15 @@ pub spec fn covers(written: Str, path: Str) -> Bool {
 }
 
 // The mark is for this hotel, and covers the file either as it's written or once it's trimmed.
-pub spec fn Mark.names(self, hotel: Str, path: Str) -> Bool {
+pub spec fn Mark.names_as_spelled(self, hotel: Str, path: Str) -> Bool {
   (@property == "*" or @property == hotel)
     and (covers(@path.trim_suffix("/"), path) or covers(@path.trim().trim_suffix("/"), path))
+}
+
+// The mark names the file as the two are spelled, or would if both their paths were in NFC.
+pub spec fn Mark.names(self, hotel: Str, path: Str) -> Bool {
+  @names_as_spelled(hotel, path)
+    or Mark { ..self, path: unicode.nfc(@path) }.names_as_spelled(hotel, unicode.nfc(path))
 }
 
 pub spec fn Mark.names_a_file(self, chain: Chain) -> Bool {

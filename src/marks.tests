@@ -242,3 +242,41 @@ test "a row marks what it names as written or trimmed, whatever its white space"
     expect marked_files(chain) == named.map(path => "oslo {path}")
   }
 }
+
+// Each row has the ways to store one letter.
+const letters: List<List<Text>> = [
+  ["x"],
+  ["\u{e9}", "e\u{301}"],
+  ["\u{c5}", "A\u{30a}", "\u{212b}"],
+  ["\u{1ed9}", "o\u{323}\u{302}", "o\u{302}\u{323}", "\u{f4}\u{323}"],
+  ["\u{d55c}", "\u{1112}\u{1161}\u{11ab}"],
+]
+
+// A word is a list of positions in `letters`.
+fn draw_word(edit rng: random.Rng) -> List<Int> {
+  List.filled_by(1 + rng.below(2), _ => rng.below(letters.size))
+}
+
+fn spell(edit rng: random.Rng, word: [Int]) -> Text {
+  word.map(at => copy letters[at][rng.below(letters[at].size)]).join("")
+}
+
+test "a row marks just the names that it reads as, however each is stored" (seed: u64) {
+  var rng = random.new(seed)
+  wanted = draw_word(edit rng)
+  (before, after) = each(("", ""), (" ", "/ "), ("*", ""), ("", "*"))
+  var is_named = Map<Text, Bool>()
+  for at in 0..12 {
+    word = if at % 3 == 0 { copy wanted } else { draw_word(edit rng) }
+    is_named[spell(edit rng, word) + ["", "/key"][rng.below(2)]] = word == wanted
+      or (before == "*" and word.last_items(wanted.size) == wanted)
+      or (after == "*" and word.first_items(wanted.size) == wanted)
+  }
+
+  rows = List.filled_by(
+    each(1, 2),
+    _ => "{each("oslo", "*")},{before}{spell(edit rng, wanted)}{after}\n",
+  )
+  expect marked_among(is_named.keys(), rows.join(""))
+    == is_named.keys().filter(path => is_named[path])
+}
