@@ -14,7 +14,8 @@
 2. For each path, no other arrangement that keeps these rules has fewer copies and markers. That's a
    count, in which each is one, whatever its size.
 3. A file that's marked as one property's stays in that property's folder, and is never raised to
-   its region or the chain. That includes any file that a row names exactly, spaces, brackets and all.
+   its region or the chain. That includes any file that a row names exactly, spaces, brackets and all,
+   however its accents are stored.
 4. The original sites are never changed, nor is anything else that was there. A preview writes
    nothing.
 5. The new tree appears whole or not at all, and is the one that the preview showed.
@@ -55,8 +56,8 @@
 - Brackets that hold anything but letters, digits and whole ranges aren't a set, as in `[]`, `[!a]`,
   `[a-]` and `[a-c-e]`. A star or a set between them is still a wildcard. A range holds all that's
   between its ends, so `[A-z]` holds `_`.
-- A mark that matches no file, either as written or trimmed, is refused, since it may be a typing
-  mistake. The message shows it trimmed.
+- A mark that covers no file in any of its readings is refused, since it may be a typing mistake. The
+  message shows it trimmed.
 - Every file in a site counts, dot files too. A link, a pipe or a device in a site is refused.
 - An access list is one of Linux's POSIX ones. Among the sites, a folder's default list doesn't count,
   since it doesn't say who may enter. If several things stand in the way of a build, the first that's

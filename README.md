@@ -45,6 +45,10 @@ To build that tree after the preview, add `--out` and a folder that doesn't exis
   columns `property` and `path`. A path names a file, or a folder for all the files below it, and
   may have wildcards. Quoted or not, it covers both what it names as it's written, spaces and all, and
   what it names once it's trimmed. The property `*` means each hotel that has the path.
+- A row also covers what it would if both its path and the file's were in Unicode's composed form, NFC.
+  So `clé.pem` covers that name even where it's stored as `e` and a combining accent, as after a copy
+  from a Mac. That goes for folders and wildcards too, but not for hotels' names. Paths stay as they're
+  stored, so the two spellings are still two paths in the tree.
 
 It exits with 0 on success, 1 if it couldn't do the job, and 2 for a wrong command line. A made-up
 chain of 9,000 hotels, with 580,000 files and 1 GB, took about 20 seconds and 120 MB. Very
@@ -256,6 +260,7 @@ preview and the built tree match the plan. Below, a file's "version" means its b
 - A row marks each file that its path spells out or its wildcards match, as written or once trimmed,
   and every file below such a folder. It does so in its own hotel, or with the property `*`, in all of
   them. `matches` in src/wildcards.stet says what stars and sets match.
+- It also marks each file that it would if both paths were in NFC, as Stet's `unicode.nfc` gives it.
 - No other file gets marked, and nothing else changes.
 - The marks are refused exactly when one of them covers no file.
 - Matching a path always ends. That it's quick is only tested.

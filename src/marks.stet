@@ -34,14 +34,19 @@ pub spec fn covers(written: Str, path: Str) -> Bool {
 
 // The mark is for this hotel, and covers the file either as it's written or once it's trimmed.
 pub spec fn Mark.names_as_spelled(self, hotel: Str, path: Str) -> Bool {
+  opaque
+
   (@property == "*" or @property == hotel)
     and (covers(@path.trim_suffix("/"), path) or covers(@path.trim().trim_suffix("/"), path))
 }
 
+pub spec fn Mark.in_nfc(self) -> Mark { Mark { ..self, path: unicode.nfc(@path) } }
+
 // The mark names the file as the two are spelled, or would if both their paths were in NFC.
 pub spec fn Mark.names(self, hotel: Str, path: Str) -> Bool {
-  @names_as_spelled(hotel, path)
-    or Mark { ..self, path: unicode.nfc(@path) }.names_as_spelled(hotel, unicode.nfc(path))
+  opaque
+
+  @names_as_spelled(hotel, path) or @in_nfc().names_as_spelled(hotel, unicode.nfc(path))
 }
 
 pub spec fn Mark.names_a_file(self, chain: Chain) -> Bool {
@@ -84,6 +89,8 @@ fn Mark.exact_key(self) -> Key { Key { property: @property, path: @path.trim_suf
 fn Mark.trimmed_key(self) -> Key {
   Key { property: @property, path: @path.trim().trim_suffix("/") }
 }
+
+fn Mark.composed(self) -> Mark { Mark { ..self, path: unicode.nfc(@path) } }
 
 fn Mark.is_among(self, keys: Set<Key>) -> Bool {
   keys.has(@exact_key()) or keys.has(@trimmed_key())
@@ -147,6 +154,13 @@ type Index {
     }
   }
 
+fn Index.new(marks: [Mark]) -> Index {
+  claim result.marks == marks and result.used.is_empty()
+
+  listed = Set.of(marks.map(mark => mark.exact_key()) + marks.map(mark => mark.trimmed_key()))
+  Index { marks, wild: wild_keys_by_property(listed), listed }
+}
+
 // Returns whether any of the property's wildcards covers the path.
 fn Index.try_wildcards(edit self, property: Str, path: Str) -> Bool {
   claim @has_tried(old self, property, path, result)
@@ -188,12 +202,12 @@ fn Index.try_everyones_wildcards(edit self, path: Str) -> Bool {
   is_covered
 }
 
-// Returns whether any mark covers the file.
+// Returns whether any mark covers the file as it's spelled.
 fn Index.look_up(edit self, hotel: Str, path: Str) -> Bool {
   claim @marks == old @marks
-  claim result == any mark in @marks { mark.names(hotel, path) }
+  claim result == any mark in @marks { mark.names_as_spelled(hotel, path) }
   claim every mark in @marks {
-    mark.is_among(@used) == (mark.is_among(old @used) or mark.names(hotel, path))
+    mark.is_among(@used) == (mark.is_among(old @used) or mark.names_as_spelled(hotel, path))
   }
 
   keys = keys_for(hotel, path)
@@ -204,7 +218,7 @@ fn Index.look_up(edit self, hotel: Str, path: Str) -> Bool {
 
   prove every mark in @marks {
     (mark.exact_key().names(hotel, path) or mark.trimmed_key().names(hotel, path))
-      == mark.names(hotel, path)
+      == mark.names_as_spelled(hotel, path)
   }
 
   prove every key in @listed {
@@ -227,12 +241,78 @@ fn Index.look_up(edit self, hotel: Str, path: Str) -> Bool {
   not found.is_empty() or is_own or is_everyones
 }
 
-fn Index.apply_to_site(edit self, edit hotel: Hotel) {
-  claim @marks == old @marks
-  claim is_site_marked(hotel, old hotel, @marks)
-  claim every mark in @marks {
-    mark.is_among(@used)
-      == (mark.is_among(old @used)
+// The marks as they're written, and in NFC. `composed` is none if that changes no mark, as is
+// usual.
+type Search { written: Index, composed: Index? }
+  claim if @composed is some(index) {
+    index.marks.size == @written.marks.size
+      and every at, mark in @written.marks { identical(index.marks[at], mark.in_nfc()) }
+  } else {
+    every mark in @written.marks { identical(mark.in_nfc(), mark) }
+  }
+
+fn Search.is_used(self, mark: Mark) -> Bool {
+  claim result == @has_used(mark)
+
+  mark.is_among(@written.used)
+    or (@composed is some(index) and mark.composed().is_among(index.used))
+}
+
+// Returns whether any mark covers the file. Both spellings are always tried, so that each row which
+// covers it counts as used.
+fn Search.look_up(edit self, hotel: Str, path: Str) -> Bool {
+  claim @written.marks == old @written.marks
+  claim result == any mark in @written.marks { mark.names(hotel, path) }
+  claim every mark in @written.marks {
+    @has_used(mark) == ((old self).has_used(mark) or mark.names(hotel, path))
+  }
+
+  // ASCII is its own NFC.
+  if @composed is none and path.is_ascii() {
+    prove unicode.nfc(path) == path
+    prove every mark in @written.marks {
+      mark.names(hotel, path) == mark.names_as_spelled(hotel, path)
+    }
+
+    return @written.look_up(hotel, path)
+  }
+
+  composed_path = unicode.nfc(path)
+  spec marks = @written.marks
+  spec composed = if @composed is some(index) { index.marks } else { marks }
+  prove composed.size == marks.size
+  prove every at, mark in marks { identical(composed[at], mark.in_nfc()) }
+  prove every at, mark in marks {
+    mark.names(hotel, path)
+      == (mark.names_as_spelled(hotel, path) or composed[at].names_as_spelled(hotel, composed_path))
+  }
+
+  is_as_spelled = @written.look_up(hotel, path)
+  is_once_composed = if edit @composed is some(index) {
+    index.look_up(hotel, composed_path)
+  } else if composed_path == path {
+    is_as_spelled
+  } else {
+    @written.look_up(hotel, composed_path)
+  }
+
+  prove is_once_composed == any mark in composed { mark.names_as_spelled(hotel, composed_path) }
+  prove every at, mark in marks {
+    @has_used(mark)
+      == ((old self).has_used(mark)
+        or mark.names_as_spelled(hotel, path)
+        or composed[at].names_as_spelled(hotel, composed_path))
+  }
+
+  is_as_spelled or is_once_composed
+}
+
+fn Search.apply_to_site(edit self, edit hotel: Hotel) {
+  claim @written.marks == old @written.marks
+  claim is_site_marked(hotel, old hotel, @written.marks)
+  claim every mark in @written.marks {
+    @has_used(mark)
+      == ((old self).has_used(mark)
         or any path, _ in (old hotel).files { mark.names(hotel.name, path) })
   }
 
@@ -241,12 +321,12 @@ fn Index.apply_to_site(edit self, edit hotel: Hotel) {
   }
 }
 
-fn Index.apply_to_region(edit self, edit region: Region) {
-  claim @marks == old @marks
-  claim is_region_marked(region, old region, @marks)
-  claim every mark in @marks {
-    mark.is_among(@used)
-      == (mark.is_among(old @used) or any hotel in (old region).hotels {
+fn Search.apply_to_region(edit self, edit region: Region) {
+  claim @written.marks == old @written.marks
+  claim is_region_marked(region, old region, @written.marks)
+  claim every mark in @written.marks {
+    @has_used(mark)
+      == ((old self).has_used(mark) or any hotel in (old region).hotels {
         any path, _ in hotel.files { mark.names(hotel.name, path) }
       })
   }
@@ -254,10 +334,10 @@ fn Index.apply_to_region(edit self, edit region: Region) {
   for edit hotel in region.hotels { @apply_to_site(edit hotel) }
 }
 
-fn Index.apply_to_chain(edit self, edit chain: Chain) {
-  claim is_chain_marked(chain, old chain, old @marks)
-  claim every mark in old @marks {
-    mark.is_among(@used) == (mark.is_among(old @used) or mark.names_a_file(old chain))
+fn Search.apply_to_chain(edit self, edit chain: Chain) {
+  claim is_chain_marked(chain, old chain, old @written.marks)
+  claim every mark in old @written.marks {
+    @has_used(mark) == ((old self).has_used(mark) or mark.names_a_file(old chain))
   }
 
   for edit region in chain.regions { @apply_to_region(edit region) }
@@ -270,11 +350,15 @@ pub fn apply(marks: [Mark], edit chain: Chain) {
   claim if succeeds { is_chain_marked(chain, old chain, marks) }
   claim succeeds == every mark in marks { mark.names_a_file(old chain) }
 
-  listed = Set.of(marks.map(mark => mark.exact_key()) + marks.map(mark => mark.trimmed_key()))
-  var index = Index { marks, wild: wild_keys_by_property(listed), listed }
-  index.apply_to_chain(edit chain)
+  composed = marks.map(mark => mark.composed())
+  var search = Search {
+    written: Index.new(marks),
+    composed: if composed[..] == marks { none } else { Index.new(composed) },
+  }
+
+  search.apply_to_chain(edit chain)
   for mark in marks {
-    if not mark.is_among(index.used) {
+    if not search.is_used(mark) {
       path = mark.trimmed_key().path
       fail problem.on_line(mark.line, "\"{path}\" matches no file of \"{mark.property}\"")
     }

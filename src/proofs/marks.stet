@@ -53,3 +53,10 @@ spec fn Index.has_tried(self, before: Index, property: Str, path: Str, is_covere
       @used.has(key) == (before.used.has(key) or key.matches(property, path))
     }
 }
+
+// The mark has covered a file so far, in either spelling.
+spec fn Search.has_used(self, mark: Mark) -> Bool {
+  opaque
+
+  mark.is_among(@written.used) or (@composed is some(index) and mark.in_nfc().is_among(index.used))
+}
