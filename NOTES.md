@@ -64,7 +64,7 @@
   met is named.
 - Empty folders, owners, groups, times, access lists and the set-ID and sticky bits aren't carried
   over. Nor are folders' permissions: every new folder is 755, so the names in a private folder can
-  be listed. In a set-group-ID folder, the new ones are set-group-ID too.
+  be listed. In a set-group-ID folder, the new ones are set-group-ID too, whoever builds.
 - A property's own copy has its file's permissions, as README.md counts them for the tree's group,
   whatever the umask is. But the group or the others get none if they couldn't enter every folder on
   the way to the file, from SITES down. So a 644 file in a 700 folder becomes 600.
@@ -88,7 +88,7 @@
 - Nothing is built if the preview can't be printed. If only the last line, `Built`, can't be, the
   run warns and still exits with 0.
 - If the disk fails just after the tree appears, the run exits with 1 though the whole tree is there,
-  since a power cut could still lose it, or its top folder may be closed.
+  since a power cut could still lose it, or its folders may be closed.
 - A killed build leaves a `.partial-tree-of-NAME` folder beside `--out`, which the next build removes.
   A site that holds such a folder can be previewed, but not built.
 

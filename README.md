@@ -173,7 +173,8 @@ sites are root:www-data, with 750 folders and 640 files, run this as root:
 
     sg www-data -c 'tmp/main sites --hotels hotels.csv --out layers'
 
-Or put `--out` in a set-group-ID folder of www-data's.
+Or put `--out` in a set-group-ID folder of www-data's. Then every folder of the tree is 2755, even if you
+aren't in that group, so what you add later gets the group too.
 
 A build is refused, with no preview and nothing written, if the sites rely on another owner or group.
 It looks at each file that the others can't read, and at each folder on the way to a file, from SITES
@@ -198,6 +199,8 @@ These limits remain:
 - If you can write the folder above `--out` but not read it, the build is refused, since there's no
   telling whether it has a default access list. That check is also why package.stet lets the program
   read anything, since a limit can't name that folder.
+- If a default access list is added to that folder during the run, and closes the tree's folders, they're
+  opened up just after the tree appears. A builder outside the group then loses their set-group-ID bits.
 - The tree's owner and group are worked out by Linux's usual rule, so they may be misjudged on a disk
   that assigns its own, such as one that's mounted with `grpid`.
 
@@ -307,8 +310,8 @@ or another group's permissions shut out of a public file can read its copy, and 
   it has to show `No changes`. A script moves 2,000 hotels on a real disk.
 - Who can use the built tree. Chains with drawn owners, groups, modes and umasks are built as root on
   a simulated disk, and people's rights to each copy are compared with their rights before, and
-  with the preview. A script tries set-group-ID folders, access lists and default lists on a real disk,
-  if it's run as root.
+  with the preview. Scripts try set-group-ID folders, builders outside the group, access lists and default
+  lists on a real disk, if they're run as root.
 - That one rename or move loses nothing. Each that's possible within a small site and a small layer is
   made before each of a preview's file operations in turn, and a few before each of a build's. A script
   times some into runs on a real disk.

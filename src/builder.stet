@@ -23,7 +23,7 @@ const tree_options = system.TreeOptions {
   max_name_bytes: Size.largest(),
   max_depth: Size.largest(),
   allow_control_chars: true,
-  mode: 0o644,  // This keeps the top folder to 755, even if a default access list allows more.
+  mode: 0o644,  // This keeps the folders to 755, even if a default access list allows more.
   allow_executable: true,
 }
 
@@ -109,8 +109,8 @@ fn Source.add_piece(edit self, edit bytes: List<u8>) -> Bool {
 }
 
 // An inherited list that wasn't refused, such as one that was added during the run, overrides the
-// umask, and may have closed the top folder.
-fn open_up(out: Path) {
+// umask, and may have closed the top folder, and so all the others.
+fn open_up(out: Path, jobs: [Job]) {
   top = io.Folder.open_to_edit(out)
   mode = file_details.metadata_of(top).mode
   if mode & folder_mode == folder_mode { return }
@@ -119,6 +119,12 @@ fn open_up(out: Path) {
   // place.
   if top.list_names() != ["chain", "properties", "regions"] { fail listing.changed("{out}") }
 
+  folders = jobs.filter_map(job => if job is :folder(name) { copy name } else { none })
+  for name in folders {
+    file_details.set_metadata(top, name, mode: mode | folder_mode)
+  }
+
+  top.sync_all(folders)
   file_details.set_metadata(top, mode: mode | folder_mode)
   top.sync()
 }
@@ -126,7 +132,8 @@ fn open_up(out: Path) {
 // The folder `out` appears whole or not at all. The simpler `save_tree_with` won't do, since it
 // can't give a file an exact mode.
 pub fn build(plan: Plan, chain: Chain, sites_folder: io.Folder, out: Path) {
-  // The top folder is the one thing that the library takes no mode for.
+  // Folders get their mode from the umask. If they were given one, the library would chmod them,
+  // which drops the set-group-ID bit unless whoever builds is in their group.
   _ = ProcessControl.umask(0o777 - folder_mode)
   jobs = jobs_for(plan)
   var done = 0, copying: Source? = none
@@ -140,7 +147,7 @@ pub fn build(plan: Plan, chain: Chain, sites_folder: io.Folder, out: Path) {
     job = jobs.get(done) else return :done
     done += 1
     match job {
-      :folder(name) => :folder(name, EntryMetadata { mode: folder_mode })
+      :folder(name) => :folder(name, EntryMetadata {})
       :marker(name) => :file(name, EntryMetadata { mode: marker_mode })
       :file(name, path, file) => {
         copying = Source {
@@ -153,5 +160,5 @@ pub fn build(plan: Plan, chain: Chain, sites_folder: io.Folder, out: Path) {
     }
   })
 
-  open_up(out)
+  open_up(out, jobs)
 }

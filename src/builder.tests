@@ -2,6 +2,7 @@ import file_details
 import system { Disks, FakeDisk }
 import unix { FakeProcess }
 import ./hierarchy
+import ./people
 import ./permissions { Mode }
 import ./planner
 
@@ -57,18 +58,19 @@ test "a copy gets any mode that the plan gives it" {
     == mode
 }
 
-test "a tree whose top folder came out closed is opened up" {
+test "a tree whose folders came out closed is opened up" {
   build_page("Welcome", () => {})
-  file_details.chmod("out", 0o2750)
-  open_up("out")
-  expect file_details.metadata("out", false)?.mode == 0o2755
+  folders = people.entries("out").filter(entry => entry.is_folder)
+  for folder in folders { file_details.chmod(folder.path, 0o2750) }
+  open_up("out", folders[1..].map(folder => Job.folder(folder.name.trim_prefix("out/"))))
+  for folder in folders { expect people.label_of(folder.path).mode == 0o2755 }
 }
 
 test "a private folder that has taken the tree's place isn't opened up" {
   Fs.files["private/key"] = [1]
   file_details.chmod("private", 0o700)
   file_details.make_symlink("private", "out")
-  expect open_up("out") fails Problem { message: "out changed during the run" }
+  expect open_up("out", []) fails Problem { message: "out changed during the run" }
   expect file_details.metadata("private", false)?.mode == 0o700
 }
 
