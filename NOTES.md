@@ -4,9 +4,6 @@
 - **Which group does a preview without `--out` count for?** There's no tree yet, so it takes each file's
   and folder's own group to be the tree's. A build's preview can only differ where a mode shuts another
   group out but lets the others in, such as 604 or 705, or where an access list makes it look so.
-- **Should the row `key[1].pem` still cover a file with that very name?** Its set only matches
-  `key1.pem`, so by the wildcard rules alone that file would be shared, against rule 3. So a row also
-  covers the file or folder that it spells out, and isn't refused if that's all it covers.
 
 ## Rules that must always hold
 1. Every hotel serves exactly the paths and bytes that it did before: nothing lost, changed or added.
@@ -21,7 +18,8 @@
 5. The new tree appears whole or not at all, and is the one that the preview showed.
 6. A build that succeeds gives the tree's group no right to a file that only another group had.
 7. Whoever could read a file through the tree's group, or as one of the others, can read its copy,
-   whatever the umask is.
+   whatever the umask is. The one exception is someone who got through a private folder only as its
+   owner.
 8. Planning again from a tree that was just built, with its list and marks, shows `No changes`.
 9. The changes shown are exactly the difference between the old tree and the new one, unless the run
    warns that it can't read a copy that nobody is served.

@@ -160,6 +160,8 @@ These limits remain:
 - If a copy that nobody is served can't be read, and some hotel is served one of the same size at that
   path, the run warns and goes on. It shows the copy as dropped, which it may not be.
 - A folder that can't be listed stops the run, since what's in it may be served.
+- Memory grows with the files that each hotel is served, however small the tree is. 9,000 hotels that
+  share 1,000 files took 1.5 GB.
 
 Each copy is read at most once. So 9,000 hotels with 576,000 files, most of them shared, were planned
 in 1 second from their tree, and in 6 from full copies. A tree that shares nothing at all has as much
@@ -194,6 +196,8 @@ giving the tree's group exactly what it gave the others. So a 664 file of staff'
 These limits remain:
 - Owners and access lists aren't copied.
 - A server that reads a 640 file as its owner isn't noticed, and may be locked out.
+- Nor is a server that gets through a private folder only as its owner. It may be locked out of the
+  files in that folder, even those that are 644.
 - Sites that rely on several groups or owners can't be built.
 - Folders above SITES aren't looked at, so sites that only such a folder kept private become public.
 - If you can write the folder above `--out` but not read it, the build is refused, since there's no
