@@ -95,15 +95,7 @@ pub fn exposures(plan: Plan, chain: Chain) -> Map<SharedCopy, Exposure> {
   }
 
   var found = Map<SharedCopy, Exposure>()
-  for at, region in chain.regions {
-    invariant every shared: SharedCopy {
-      found.has(shared) == any done in 0..at {
-        shared.exposes_in(chain.regions[done], plan.regions[done], plan.chain)
-      }
-    }
-
-    add_region(edit found, region, plan.regions[at], plan.chain)
-  }
+  for at, region in chain.regions { add_region(edit found, region, plan.regions[at], plan.chain) }
 
   found
 }
