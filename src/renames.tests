@@ -110,6 +110,7 @@ fn renames_within(top: Str) -> List<(Text, Text)> {
 
 test "a run sees a site or a layer as it was before a rename or after it, or says what changed"
     with scenarios {
+  run_as_written()
   set_time_limit(300s)
   (command, files, top) =
     each((from_sites, site_files, "h0"), (from_tree, tree_files, "properties/h0"))
