@@ -220,6 +220,7 @@ site or layer is listed twice, which makes a run about a tenth slower.
 But a run takes no snapshot, so these edits can still be missed, with no warning:
 - A move from one site or layer to another, or into one from anywhere else. The new tree may then have
   the file in both places, or in neither.
+- A move to a dot name that `--layered` ignores, which counts as removing the file.
 - Several renames or moves in one site or layer, such as a move there and back, or two names that are
   swapped, even in one step.
 - A file that's added after its site or layer was listed. The new tree doesn't have it.
@@ -289,7 +290,8 @@ These don't say that a private file stays private. A shared copy is public if an
 replaces was. Given the permissions that were worked out, it's proved that the search for less private
 copies finds exactly those that let the group or the others read a hotel's file that they couldn't.
 Counting the hotels, picking the first and printing the line are only tested. Someone whom an access list
-or another group's permissions shut out of a public file can read its copy, and the preview may not say so.
+or another group's permissions shut out of a public file can read its copy, and the preview may not say
+so.
 
 **Proved of a run:**
 - No file is written without `--out`.
@@ -314,11 +316,11 @@ or another group's permissions shut out of a public file can read its copy, and 
   it has to show `No changes`. A script moves 2,000 hotels on a real disk.
 - Who can use the built tree. Chains with drawn owners, groups, modes and umasks are built as root on
   a simulated disk, and people's rights to each copy are compared with their rights before, and
-  with the preview. Scripts try set-group-ID folders, builders outside the group, access lists and default
-  lists on a real disk, if they're run as root.
-- That one rename or move loses nothing. Each that's possible within a small site and a small layer is
-  made before each of a preview's file operations in turn, and a few before each of a build's. A script
-  times some into runs on a real disk.
+  with the preview. Scripts try set-group-ID folders, builders outside the group, access lists and
+  default lists on a real disk, if they're run as root.
+- That one rename or move loses nothing. In a small site and a small layer, each file and folder is moved
+  to new names in every folder, before each of a preview's file operations in turn. A few moves are tried
+  on builds in the same way, and a script times some into runs on a real disk.
 - That no layer needs one name as both a file and a folder. If one did, the build would be refused.
 - That the tree appears whole or not at all after a kill, a power cut or a disk failure.
 - The other rules in NOTES.md, such as how ties are broken.
