@@ -1,35 +1,28 @@
 # Notes
 
-## Open questions about the spec
-- **Which group does a preview without `--out` count for?** There's no tree yet, so it takes each file's
-  and folder's own group to be the tree's. A build's preview can only differ where a mode shuts another
-  group out but lets the others in, such as 604 or 705, or where an access list makes it look so.
-
 ## Rules that must always hold
 1. Every hotel serves exactly the paths and bytes that it did before: nothing lost, changed or added.
    With `--layered`, that's what the old tree and list served it, even if it moves.
 2. For each path, no other arrangement that keeps these rules has fewer copies and markers. That's a
    count, in which each is one, whatever its size.
 3. A file that's marked as one property's stays in that property's folder, and is never raised to
-   its region or the chain. That includes any file that a row names exactly, spaces, brackets and all,
-   however its accents are stored.
+   its region or the chain. That includes every file that a row names exactly, spaces, brackets and all,
+   or that its wildcards match, however its accents are stored.
 4. The original sites are never changed, nor is anything else that was there. A preview writes
    nothing.
 5. The new tree appears whole or not at all, and is the one that the preview showed.
-6. A build that succeeds gives the tree's group no right to a file that only another group had.
-7. Whoever could read a file through the tree's group, or as one of the others, can read its copy,
+6. Whoever could read a file through the tree's group, or as one of the others, can read its copy,
    whatever the umask is. The one exception is someone who got through a private folder only as its
    owner.
-8. Planning again from a tree that was just built, with its list and marks, shows `No changes`.
-9. The changes shown are exactly the difference between the old tree and the new one, unless the run
-   warns that it can't read a copy that nobody is served.
-10. Every file that a wildcard matches is marked, just as if it had a row of its own.
-11. A list of marks without wildcards gives the answers that it would if there were no such thing, and
-    as fast. Many stars in one path don't make a run hang.
-12. One rename or move within a site or a layer never silently loses a file. The tree has it under its
-    old or its new name, or else the run exits with 1, says what changed, and builds nothing.
-13. The preview names every shared copy that lets the group or the others read a file that they couldn't
-    before.
+7. A build that succeeds gives the tree's group no right to a file that only another group had. The
+   preview names every shared copy that lets the group or the others read a file that they couldn't
+   before.
+8. The changes shown are exactly the difference between the old tree and the new one, unless the run
+   warns that it can't read a copy that nobody is served. Planning again from a tree that was just
+   built, with its list and marks, shows `No changes`.
+9. One rename or move within a site or a layer never silently loses a file. The tree has it under its
+   old or its new name, or else the run exits with 1, says what changed, and builds nothing.
+10. Many stars in a mark's path don't make a run hang.
 
 ## Other rules that a user would notice
 - Each layer has its copies in `files/PATH`, and its markers, which are empty files, in `hidden/PATH`.

@@ -194,6 +194,9 @@ Where a build goes ahead, a file or folder that's another group's, or has an acc
 giving the tree's group exactly what it gave the others. So a 664 file of staff's becomes 644.
 
 These limits remain:
+- Without `--out` there's no tree yet, so each file's and folder's own group counts as the tree's. That
+  preview can only differ from a build's where a mode shuts another group out but lets the others in, such
+  as 604 or 705, or where an access list makes it look so. The build's own preview is the one to trust.
 - Owners and access lists aren't copied.
 - A server that reads a 640 file as its owner isn't noticed, and may be locked out.
 - Nor is a server that gets through a private folder only as its owner. It may be locked out of the
