@@ -1,6 +1,6 @@
 import ./layers { Copy }
 import ./planner
-import ./samples { SampleFile }
+import ./models/samples { SampleFile }
 
 // The plan has the page in the region's layer, a marker for r0h3 and a copy for r0h4.
 fn passes_after(change: fn(edit Plan)) -> Bool {

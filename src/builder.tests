@@ -2,7 +2,7 @@ import file_details
 import system { Disks, FakeDisk }
 import unix { FakeProcess }
 import ./hierarchy
-import ./people
+import ./models/people
 import ./permissions { Mode }
 import ./planner
 

@@ -3,7 +3,7 @@ import file_details
 import printf
 import server/scenarios { CommandResult, main_host, run_command, write_file }
 import ./main
-import ./people { Label, label_of, set_label, staff }
+import ./models/people { Label, label_of, set_label, staff }
 
 const command = "tree --layered today.csv --hotels hotels.csv --marks marks.csv"
 const same_list = "--layered hotels.csv --hotels hotels.csv --marks marks.csv"

@@ -3,7 +3,7 @@ import file_details
 import io
 import server/scenarios { CommandResult, run_command, write_file }
 import ./main
-import ./people { Label, label_of }
+import ./models/people { Label, label_of }
 
 const lists = "--hotels hotels.csv --marks marks.csv"
 const three_regions = "a,north\nb,south\nc,west\n"

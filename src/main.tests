@@ -6,11 +6,11 @@ import server/scenarios {
   run_command, set_disk_fault, start_command, write_file,
 }
 import unix { Process }
-import ./described { Opened, Tree }
-import ./edited { EditedTree }
-import ./people { Label, Person, Right, label_of, root, set_label, staff, www_data }
+import ./models/described { Opened, Tree }
+import ./models/edited { EditedTree }
+import ./models/people { Label, Person, Right, label_of, root, set_label, staff, www_data }
 import ./permissions { Mode }
-import ./samples { SampleChain, SamplePath }
+import ./models/samples { SampleChain, SamplePath }
 
 const command = "sites --hotels hotels.csv"
 

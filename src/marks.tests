@@ -1,6 +1,6 @@
 import random
 import ./problem { Problem }
-import ./samples { Change, SampleChain, SamplePath, SampleRegion }
+import ./models/samples { Change, SampleChain, SamplePath, SampleRegion }
 
 fn marked_files(chain: Chain) -> List<Text> {
   chain.regions.flat_map(

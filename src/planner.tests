@@ -1,4 +1,4 @@
-import ./samples { SampleChain, SamplePath }
+import ./models/samples { SampleChain, SamplePath }
 
 fn listing(plan: Plan) -> List<Text> {
   var lines = List<Text>()

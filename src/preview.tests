@@ -1,6 +1,6 @@
 import ./chain { SiteFile }
 import ./planner
-import ./samples { SampleFile }
+import ./models/samples { SampleFile }
 
 fn page_exceptions(files: [List<SampleFile>]) -> List<Text> {
   chain = samples.pages(files)

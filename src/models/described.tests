@@ -1,6 +1,6 @@
 // Works out what the preview should have said, from the files that a build left on the disk. It
 // follows README.md and NOTES.md, and uses neither the plan nor the preview's code.
-import ./chain { Chain, Hotel }
+import ../chain { Chain, Hotel }
 import ./samples { SamplePath }
 
 // Each file's contents, by its name in the new tree, such as chain/files/page.html.

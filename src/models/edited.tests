@@ -1,7 +1,7 @@
 // Draws layered trees that have been edited by hand, and works out what they serve as README.md
 // says, with none of the program's code.
 import random
-import ./chain { Chain, Hotel, Region, SiteFile }
+import ../chain { Chain, Hotel, Region, SiteFile }
 import ./described { Tree }
 import ./samples { SamplePath }
 

@@ -1,7 +1,7 @@
 // Small chains for tests. As in a real chain, the sites are copies that have drifted apart, so
 // hotels often agree.
 import random
-import ./chain { Chain, Content, Hotel, Region, SiteFile }
+import ../chain { Chain, Content, Hotel, Region, SiteFile }
 
 pub table SampleFile | file: SiteFile? {
   absent             | none
