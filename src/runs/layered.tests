@@ -1,77 +1,38 @@
-// These tests run the real main with --layered, on a simulated machine.
+// Runs with --layered: the trees that are refused, and the changes that are shown.
 import file_details
+import io
 import printf
-import server/scenarios { CommandResult, main_host, run_command, write_file }
-import ./main
-import ./models/people { Label, label_of, set_label, staff }
-
-const command = "tree --layered today.csv --hotels hotels.csv --marks marks.csv"
-const same_list = "--layered hotels.csv --hotels hotels.csv --marks marks.csv"
-
-// The list is given as its rows, such as "oslo,north bergen,north".
-fn write_list(name: Str, rows: Str) {
-  write_file(name, "property,region\n{rows.replace(" ", "\n")}\n")
-}
-
-// Gives every listed layer a folder. There are no marks, and no hotel moves.
-fn with_tree(rows: Str, files: [(Str, Str)], scene: fn()) {
-  scenarios.run(main.main, autostart: false, () => {
-    write_list("today.csv", rows)
-    write_list("hotels.csv", rows)
-    write_file("marks.csv", "property,path\n")
-    io.make_folders("tree/chain")
-    for row in rows.words() {
-      (property, some(region)) = row.cut(',') else panic("a row has two cells")
-      write_file("tree/properties/{property}/.keep", "")
-      write_file("tree/regions/{region}/.keep", "")
-    }
-
-    for (name, text) in files { write_file("tree/{name}", text) }
-    scene()
-  })
+import system
+import server/scenarios { CommandResult, run_command, write_file }
+import ../models/people { Label, set_label, staff }
+import ./machine {
+  Files, expect_no_build, expect_refusal, files_in, marks_command, refusal, replan_command,
+  sections_of, tree_command, with_tree, write_hotels, write_marks,
 }
 
 fn with_welcome(scene: fn()) {
   with_tree("bergen,north oslo,north", [("chain/files/index.html", "Welcome\n")], scene)
 }
 
-// Lists the files below a folder, as "name=contents".
-fn files_in(folder: Path) -> List<Text> {
-  files = io.walk(folder, _ => true).filter(entry => entry.stat.kind is :file)
-  files.map(entry => "{entry.name}={io.read_text(entry.path)}").sorted()
-}
-
 fn build() {
-  expect run_command("{command} --out new") is CommandResult { exit_code: 0, .. }
-}
-
-fn expect_no_build(message: Str) {
-  names = io.list_names(".")
-  expect run_command("{command} --out new")
-    == CommandResult { exit_code: 1, stderr: "hoist: {message}\n" }
-  expect io.list_names(".") == names
-}
-
-fn expect_refusal(message: Str) {
-  expect run_command(command) == CommandResult { exit_code: 1, stderr: "hoist: {message}\n" }
-  expect_no_build(message)
+  expect run_command("{tree_command} --out new") is CommandResult { exit_code: 0, .. }
 }
 
 test "a tree doesn't remember its marks, so they have to be given" with scenarios {
   with_welcome(() => {
-    expect run_command("tree --layered hotels.csv --hotels hotels.csv --out new").exit_code == 2
+    expect run_command("sites --layered hotels.csv --hotels hotels.csv --out new").exit_code == 2
     expect not io.exists("new")
   })
 }
 
 test "the lists have to name the same hotels" with scenarios {
   with_welcome(() => {
-    write_list("hotels.csv", "bergen,north")
-    expect_refusal("the lists name different hotels: only --layered has oslo")
-    write_list("hotels.csv", "bergen,north oslo,north rome,south")
-    expect_refusal("the lists name different hotels: only --hotels has rome")
-    write_list("today.csv", "oslo,north oslo,south")
-    expect_refusal("today.csv: line 3: oslo is listed twice")
+    write_hotels("hotels.csv", "bergen,north")
+    expect_refusal(tree_command, "the lists name different hotels: only --layered has oslo")
+    write_hotels("hotels.csv", "bergen,north oslo,north rome,south")
+    expect_refusal(tree_command, "the lists name different hotels: only --hotels has rome")
+    write_hotels("today.csv", "oslo,north oslo,south")
+    expect_refusal(tree_command, "today.csv: line 3: oslo is listed twice")
   })
 }
 
@@ -83,12 +44,14 @@ test "every layer needs a folder" with scenarios {
     ("properties/oslo", "properties/oslo"),
   )
   with_welcome(() => {
-    io.Folder.open_to_edit("tree").remove_tree(removed)
-    expect_refusal("tree/{named} is missing, but every layer needs a folder")
+    io.Folder.open_to_edit("sites").remove_tree(removed)
+    expect_refusal(tree_command, "sites/{named} is missing, but every layer needs a folder")
   })
 }
 
 test "anything that's out of place is refused, even an empty folder" with scenarios {
+  misplaced = "is outside the layers' files and hidden folders"
+  unlisted = "isn't a layer in the --layered list"
   (name, complaint) = each(
     ("README", misplaced),
     ("chain/Files", misplaced),
@@ -98,19 +61,19 @@ test "anything that's out of place is refused, even an empty folder" with scenar
     ("properties/rome", unlisted),
   )
   with_welcome(() => {
-    write_list("hotels.csv", "bergen,north oslo,south")
-    tree = io.Folder.open_to_edit("tree")
+    write_hotels("hotels.csv", "bergen,north oslo,south")
+    tree = io.Folder.open_to_edit("sites")
     if each(true, false) { tree.make_folders(name) } else { tree.save(name, "Sale\n") }
-    expect_refusal("tree/{name} {complaint}")
+    expect_refusal(tree_command, "sites/{name} {complaint}")
   })
 }
 
 test "a file can't stand in for a layer or one of its folders" with scenarios {
   name = each("chain", "properties/oslo", "properties/oslo/files", "chain/hidden")
   with_welcome(() => {
-    io.Folder.open_to_edit("tree").remove_tree(name)
-    write_file("tree/{name}", "")
-    expect_refusal("tree/{name} isn't a folder")
+    io.Folder.open_to_edit("sites").remove_tree(name)
+    write_file("sites/{name}", "")
+    expect_refusal(tree_command, "sites/{name} isn't a folder")
   })
 }
 
@@ -118,17 +81,17 @@ test "a link is refused, even if nobody is served it" with scenarios {
   name =
     each("latest", "properties/oslo", "regions/north/files", "chain/files/.a", "chain/hidden/a")
   with_welcome(() => {
-    write_file("tree/regions/north/hidden/.a", "")
-    write_file("tree/chain/hidden/b", "")
-    tree = io.Folder.open_to_edit("tree")
+    write_file("sites/regions/north/hidden/.a", "")
+    write_file("sites/chain/hidden/b", "")
+    tree = io.Folder.open_to_edit("sites")
     tree.remove_tree(name)
-    file_details.make_symlink("elsewhere", Path.inside("tree", name) else panic("it's inside"))
-    expect_refusal("tree/{name} is a link or a special file")
+    file_details.make_symlink("elsewhere", Path.inside("sites", name) else panic("it's inside"))
+    expect_refusal(tree_command, "sites/{name} is a link or a special file")
   })
 }
 
 test "a dot name is ignored, unless it's a listed layer or in files or hidden" with scenarios {
-  files = [
+  files: Files = [
     (".git/HEAD", "main"),
     ("regions/.old/files/a", "old"),
     ("chain/.files/a", "draft"),
@@ -138,70 +101,75 @@ test "a dot name is ignored, unless it's a listed layer or in files or hidden" w
     ("properties/.oslo/files/.d/e", "e"),
   ]
   with_tree(".oslo,.north", files, () => {
-    file_details.make_symlink("elsewhere", "tree/properties/.latest")
-    file_details.make_symlink("elsewhere", "tree/.git/link")
+    file_details.make_symlink("elsewhere", "sites/properties/.latest")
+    file_details.make_symlink("elsewhere", "sites/.git/link")
     build()
-    expect files_in("new") == ["properties/.oslo/files/.c=c", "properties/.oslo/files/.d/e=e"]
+    expect files_in("new")
+      == [("properties/.oslo/files/.c", "c"), ("properties/.oslo/files/.d/e", "e")]
   })
 }
 
 test "a hotel can't be served one name as both a file and a folder" with scenarios {
-  files = [("chain/files/menu", "Soup\n"), ("properties/oslo/files/menu/wine.html", "Red\n")]
+  files: Files = [("chain/files/menu", "Soup\n"), ("properties/oslo/files/menu/wine.html", "Red\n")]
   with_tree("bergen,north oslo,north", files, () => {
     expect_refusal(
-      "oslo is served both menu and menu/wine.html, so one name is a file and a folder"
+      tree_command,
+      "oslo is served both menu and menu/wine.html, so one name is a file and a folder",
     )
 
-    write_file("tree/properties/oslo/hidden/menu", "")
-    io.make_folders("tree/properties/bergen/files/menu")
-    io.make_folders("tree/properties/bergen/hidden/menu")
+    write_file("sites/properties/oslo/hidden/menu", "")
+    io.make_folders("sites/properties/bergen/files/menu")
+    io.make_folders("sites/properties/bergen/hidden/menu")
     build()
-    expect files_in("new")
-      == ["properties/bergen/files/menu=Soup\n", "properties/oslo/files/menu/wine.html=Red\n"]
+    expect files_in("new") == [
+      ("properties/bergen/files/menu", "Soup\n"),
+      ("properties/oslo/files/menu/wine.html", "Red\n"),
+    ]
   })
 }
 
 test "a copy is as private as the way to it, from SITES down through its layer" with scenarios {
-  files = [
+  files: Files = [
     ("chain/files/a/1", ""),
     ("regions/north/files/a/2", ""),
     ("properties/oslo/files/a/3", ""),
   ]
   with_tree("oslo,north", files, () => {
-    folders = people.entries("tree").filter(entry => entry.is_folder)
+    folders = people.entries("sites").filter(entry => entry.is_folder)
     closed = folders[each(0..folders.size)]
     set_label(closed.path, Label { mode: 0o700 })
     build()
     built = people.labels("new")
     for (name, _) in files {
-      expected = if "tree/{name}".starts_with("{closed.name}/") { 0o600 } else { 0o644 }
+      expected = if "sites/{name}".starts_with("{closed.name}/") { 0o600 } else { 0o644 }
       expect built["new/properties/oslo/files/{name.last_bytes(3)}"].mode == expected
     }
   })
 }
 
 test "another group's copy only stops a build once a hotel is served it" with scenarios {
-  files = [("chain/files/staff/rota", "Ann"), ("regions/north/hidden/staff/rota", "")]
+  files: Files = [("chain/files/staff/rota", "Ann"), ("regions/north/hidden/staff/rota", "")]
   with_tree("oslo,north", files, () => {
     theirs = Label { mode: 0o640, group: staff }
-    set_label("tree/regions/north/hidden/staff/rota", theirs)
-    set_label("tree/regions/north/hidden", Label { ..theirs, mode: 0o750 })
-    (name, mode) = each(("tree/chain/files/staff/rota", 0o640), ("tree/chain/files/staff", 0o750))
-    entry = people.entries("tree").first_where(it => it.name == name) else panic("it was written")
+    set_label("sites/regions/north/hidden/staff/rota", theirs)
+    set_label("sites/regions/north/hidden", Label { ..theirs, mode: 0o750 })
+    (name, mode) = each(("sites/chain/files/staff/rota", 0o640), ("sites/chain/files/staff", 0o750))
+    entry = people.entries("sites").first_where(it => it.name == name) else panic("it was written")
     set_label(entry.path, Label { ..theirs, mode })
     build()
 
     io.remove_tree("new")
-    io.remove("tree/regions/north/hidden/staff/rota")
+    io.remove("sites/regions/north/hidden/staff/rota")
     expect_no_build(
-      "{name} relies on its group, 50, and the tree's would be 0, so build as group 50"
+      tree_command,
+      "{name} relies on its group, 50, and the tree's would be 0, so build as group 50",
     )
-    expect run_command(command).exit_code == 0
+    expect run_command(tree_command).exit_code == 0
   })
 }
 
 test "copies that have piled up are tidied, and then there's nothing to change" with scenarios {
-  files = [
+  files: Files = [
     ("chain/files/index.html", "Welcome\n"),
     ("regions/north/files/theme.css", "old\n"),
     ("regions/south/files/theme.css", "sun\n"),
@@ -251,21 +219,22 @@ test "copies that have piled up are tidied, and then there's nothing to change" 
 
     """
   with_tree("bergen,north oslo,north tromso,north bari,south rome,south", files, () => {
-    before = files_in("tree")
-    expect run_command("tree {same_list} --out new") == CommandResult { stdout: tidied }
-    expect files_in("tree") == before
+    before = files_in("sites")
+    expect run_command("{marks_command} --layered hotels.csv --out new")
+      == CommandResult { stdout: tidied }
+    expect files_in("sites") == before
     expect files_in("new") == [
-      "chain/files/index.html=Welcome\n",
-      "regions/north/files/theme.css=new\n",
-      "regions/south/files/theme.css=sun\n",
+      ("chain/files/index.html", "Welcome\n"),
+      ("regions/north/files/theme.css", "new\n"),
+      ("regions/south/files/theme.css", "sun\n"),
     ]
     expect io.list_names("new/properties") == ["bari", "bergen", "oslo", "rome", "tromso"]
-    expect run_command("new {same_list}") == CommandResult { stdout: again }
+    expect run_command(replan_command) == CommandResult { stdout: again }
   })
 }
 
 test "a hotel that moves keeps its site, and its old region vanishes" with scenarios {
-  files = [
+  files: Files = [
     ("chain/files/index.html", "Welcome\n"),
     ("regions/north/files/terms.html", "Norway\n"),
     ("regions/south/files/terms.html", "Italy\n"),
@@ -301,14 +270,14 @@ test "a hotel that moves keeps its site, and its old region vanishes" with scena
 
     """
   with_tree("oslo,north bari,south rome,south pisa,south", files, () => {
-    write_list("hotels.csv", "oslo,south bari,south rome,south pisa,south")
-    expect run_command("{command} --out new") == CommandResult { stdout }
+    write_hotels("hotels.csv", "oslo,south bari,south rome,south pisa,south")
+    expect run_command("{tree_command} --out new") == CommandResult { stdout }
     expect io.list_names("new/regions") == ["south"]
   })
 }
 
 test "any file in hidden is a marker, and counts even if it has no effect" with scenarios {
-  files = [
+  files: Files = [
     (".git/HEAD", "main\n"),
     ("chain/files/spa.html", "Spa\n"),
     ("regions/north/hidden/spa.html", "closed for winter\n"),
@@ -340,12 +309,12 @@ test "any file in hidden is a marker, and counts even if it has no effect" with 
 
     """
   with_tree("bergen,north oslo,north tromso,north bari,south rome,south", files, () => {
-    expect run_command(command) == CommandResult { stdout }
+    expect run_command(tree_command) == CommandResult { stdout }
   })
 }
 
 test "a marked file that's inherited gets a copy in its own layer" with scenarios {
-  files = [
+  files: Files = [
     ("chain/files/wifi.txt", "key\n"),
     ("chain/files/old.html", "Gone\n"),
     ("regions/north/hidden/old.html", ""),
@@ -373,13 +342,13 @@ test "a marked file that's inherited gets a copy in its own layer" with scenario
 
     """
   with_tree("bergen,north oslo,north tromso,north", files, () => {
-    write_file("marks.csv", "property,path\nbergen,wifi.txt\n")
-    expect run_command(command) == CommandResult { stdout }
+    write_marks(["bergen,wifi.txt"])
+    expect run_command(tree_command) == CommandResult { stdout }
   })
 }
 
 test "a wildcard covers what a hotel is served, and not what's hidden from it" with scenarios {
-  files = [
+  files: Files = [
     ("chain/files/index.html", "welcome\n"),
     ("chain/files/certs/key.pem", "key\n"),
     ("properties/rome/hidden/certs/key.pem", ""),
@@ -405,32 +374,26 @@ test "a wildcard covers what a hotel is served, and not what's hidden from it" w
 
     """
   with_tree("oslo,north rome,south", files, () => {
-    write_file("marks.csv", "property,path\n*,*.pem\n")
-    expect run_command(command) == CommandResult { stdout }
+    write_marks(["*,*.pem"])
+    expect run_command(tree_command) == CommandResult { stdout }
     build()
-    expect changes_in(run_command("new {same_list}").stdout) == ["No changes"]
+    expect sections_of(run_command(replan_command)).changes == ["No changes"]
 
-    write_file("marks.csv", "property,path\nrome,*.pem\n")
-    expect run_command(command) == CommandResult {
-      exit_code: 1,
-      stderr: "hoist: marks.csv: line 2: \"*.pem\" matches no file of \"rome\"\n",
-    }
+    write_marks(["rome,*.pem"])
+    expect run_command(tree_command)
+      == refusal("marks.csv: line 2: \"*.pem\" matches no file of \"rome\"")
   })
-}
-
-fn changes_in(preview: Str) -> List<Text> {
-  preview.split_text("\n\n").list()[2].lines().map(line => "{line}")
 }
 
 test "changes are sorted by their names' bytes, and a name can't add lines" with scenarios {
   // As text, the escape for a lone 0x80 comes after any letter.
   odd = system.decode_file_name([0x80])
   with_tree("oslo,north", [], () => {
-    tree = io.Folder.open_to_edit("tree")
+    tree = io.Folder.open_to_edit("sites")
     tree.make_folders("chain/hidden/a")
     for name in ["é", odd, "a/b", "a.b", "B\n"] { tree.save("chain/hidden/{name}", "") }
     names: List<Text> = ["B\u{fffd}", "a.b", "a/b", printf.replace_control_chars(odd), "é"]
-    expect changes_in(run_command(command).stdout)[1..]
+    expect sections_of(run_command(tree_command)).changes[1..]
       == names.map(name => "  - chain/hidden/{name}")
   })
 }
@@ -440,17 +403,16 @@ test "a copy that nobody is served needn't be readable" with scenarios {
     ("Hello", ""),
     (
       "Hi",
-      "hoist: can't read tree/chain/files/a, which nobody is served, so it counts as dropped\n",
+      "hoist: can't read sites/chain/files/a, which nobody is served, so it counts as dropped\n",
     ),
   )
   with_tree("oslo,north", [("chain/files/a", text), ("properties/oslo/files/a", "Ho")], () => {
-    file_details.chmod("tree/chain/files/a", 0o000)
-    built = run_command("{command} --out new")
+    file_details.chmod("sites/chain/files/a", 0o000)
+    built = run_command("{tree_command} --out new")
     expect built.exit_code == 0 and built.stderr == stderr
-    expect changes_in(built.stdout) == ["Changes", "  - chain/files/a  (dropped)"]
+    expect sections_of(built).changes == ["Changes", "  - chain/files/a  (dropped)"]
 
-    io.remove("tree/properties/oslo/files/a")
-    expect run_command(command)
-      == CommandResult { exit_code: 1, stderr: "hoist: tree/chain/files/a: access is denied\n" }
+    io.remove("sites/properties/oslo/files/a")
+    expect run_command(tree_command) == refusal("sites/chain/files/a: access is denied")
   })
 }

@@ -1,11 +1,10 @@
-// These tests run the real main on a simulated machine, and rename something while it runs.
+// Runs during which something is renamed.
 import io
 import sim
-import server/scenarios { CommandResult, run_command, write_file }
-import ./main
+import server/scenarios { CommandResult, run_command }
+import ./machine { Files, files_in, marks_command, with_sites }
 
-const from_sites = "sites --hotels hotels.csv --marks marks.csv --out new"
-const from_tree = "{from_sites} --layered hotels.csv"
+const from_tree = "{marks_command} --layered hotels.csv"
 
 // Runs the command once for each of its file operations, with the rename made just before that one,
 // and passes each result to `check`. The names are within sites/.
@@ -40,26 +39,22 @@ fn says_what_changed(run: CommandResult, from: Str, to: Str) -> Bool {
 
 test "a page that's moved during a build is kept, or nothing is built" with scenarios {
   set_time_limit(120s)
-  (command, site) = each((from_sites, "h0"), (from_tree, "properties/h0/files"))
+  (command, site) = each((marks_command, "h0"), (from_tree, "properties/h0/files"))
   (from, to, moved) = each(
     ("menu", "menus", "menus/wine.html"),
     ("menu/wine.html", "wine.html", "wine.html"),
     ("menu/wine.html", "a0.jpg", "a0.jpg"),
   )
-  scenarios.run(main.main, autostart: false, () => {
-    write_file("hotels.csv", "property,region\nh0,north\n")
-    write_file("marks.csv", "property,path\n")
-    for path in ["a0.jpg", "menu/wine.html"] { write_file("sites/{site}/{path}", path) }
-    if command == from_tree {
-      for layer in ["chain", "regions/north"] { write_file("sites/{layer}/.keep", "") }
-    }
+  var files: Files = ["a0.jpg", "menu/wine.html"].map(path => ("{site}/{path}", "{path}"))
+  if command == from_tree {
+    files.append([("chain/.keep", ""), ("regions/north/.keep", "")])
+  }
 
-    at_every_moment(command, "{site}/{from}", "{site}/{to}", built => {
+  with_sites("h0,north", files, () => {
+    at_every_moment("{command} --out new", "{site}/{from}", "{site}/{to}", built => {
       if built.exit_code == 0 {
-        files = io.Folder.open_to_read("new/properties/h0/files")
-        expect ["menu/wine.html", moved].any(
-          name => files.exists(name) and files.read_text(name) == "menu/wine.html"
-        )
+        kept = files_in("new/properties/h0/files")
+        expect ["menu/wine.html", moved].any(name => kept.has((name, "menu/wine.html")))
       } else {
         expect says_what_changed(built, "{site}/{from}", "{site}/{to}") and not io.exists("new")
       }
@@ -112,15 +107,12 @@ test "a run sees a site or a layer as it was before a rename or after it, or say
     with scenarios {
   run_as_written()
   set_time_limit(300s)
-  (command, files, top) =
-    each((from_sites, site_files, "h0"), (from_tree, tree_files, "properties/h0"))
-  preview = command.replace(" --out new", "")
-  scenarios.run(main.main, autostart: false, () => {
-    write_file("hotels.csv", "property,region\nh0,north\nh1,north\n")
-    write_file("marks.csv", "property,path\n")
+  (preview, names, top) =
+    each((marks_command, site_files, "h0"), (from_tree, tree_files, "properties/h0"))
 
-    // No two files are the same size, so the preview tells them apart.
-    for at, name in files { write_file("sites/{name}", "x".repeat(at)) }
+  // No two files are the same size, so the preview tells them apart.
+  files = List.filled_by(names.size, at => (copy names[at], "x".repeat(at)))
+  with_sites("h0,north h1,north", files, () => {
     sites = io.Folder.open_to_edit("sites")
     renames = renames_within(top)
     (from, to) = renames[each(0..renames.size)]
