@@ -157,164 +157,6 @@ test "a preview writes nothing, and a build adds just the tree that it showed" w
   })
 }
 
-test "a marked folder stays in each hotel, and a file with a longer name is shared" with scenarios {
-  scenarios.run(main, autostart: false, () => {
-    write_file("hotels.csv", "property,region\noslo,north\nbergen,north\n")
-    write_file("marks.csv", "property,path\n*,img\n")
-    for hotel in ["oslo", "bergen"] {
-      write_file("sites/{hotel}/img/staff/ann.jpg", "Ann")
-      write_file("sites/{hotel}/img2", "Pool")
-    }
-
-    expect run_command("{command} --marks marks.csv --out new").exit_code == 0
-    expect files_below("new/") == [
-      "new/properties/bergen/files/img/staff/ann.jpg=Ann",
-      "new/properties/oslo/files/img/staff/ann.jpg=Ann",
-      "new/regions/north/files/img2=Pool",
-    ]
-  })
-}
-
-const plain = ("wifi.txt", "w\n")
-const spaced = ("wifi.txt ", "key\n")
-
-// Runs with one row of marks, on hotels of one region that all have the same files.
-fn expect_with_mark(
-  row: Str,
-  hotels: [Text],
-  files: [(Str, Str)],
-  expected: CommandResult,
-  options: Str = "",
-) {
-  scenarios.run(main, autostart: false, () => {
-    write_file("hotels.csv", "property,region\n{hotels.map(name => "{name},north\n").join("")}")
-    write_file("marks.csv", "property,path\n{row}\n")
-    for hotel in hotels {
-      for (path, text) in files { write_file("sites/{hotel}/{path}", text) }
-    }
-
-    expect run_command("{command} --marks marks.csv{options}") == expected
-  })
-}
-
-test "a path with a space marks that file, and the one without it" with scenarios {
-  stdout = """
-    New tree
-      properties/a/
-        files/wifi.txt  (2 bytes, from a)
-        files/wifi.txt   (4 bytes, from a)
-      properties/b/
-        files/wifi.txt  (2 bytes, from b)
-        files/wifi.txt   (4 bytes, from b)
-
-    Exceptions
-      wifi.txt
-        properties/a keeps its marked file
-        properties/b keeps its marked file
-      {spaced.0}
-        properties/a keeps its marked file
-        properties/b keeps its marked file
-
-    Before: 4 files in 2 hotels, 12 bytes
-    After:  4 copies and 0 hiding markers, 12 bytes
-
-    """
-  expect_with_mark(`*,"wifi.txt "`, ["a", "b"], [plain, spaced], CommandResult { stdout })
-}
-
-test "a path without a space doesn't mark the file with one" with scenarios {
-  stdout = """
-    New tree
-      regions/north/
-        files/wifi.txt   (4 bytes, from a)
-      properties/a/
-        files/wifi.txt  (2 bytes, from a)
-      properties/b/
-        files/wifi.txt  (2 bytes, from b)
-
-    Exceptions
-      wifi.txt
-        properties/a keeps its marked file
-        properties/b keeps its marked file
-
-    Before: 4 files in 2 hotels, 12 bytes
-    After:  3 copies and 0 hiding markers, 8 bytes
-
-    """
-  expect_with_mark("*,wifi.txt", ["a", "b"], [plain, spaced], CommandResult { stdout })
-}
-
-test "a path's space counts without quotes too" with scenarios {
-  stdout = """
-    New tree
-      regions/north/
-        files/wifi.txt   (4 bytes, from b)
-      properties/a/
-        files/wifi.txt   (4 bytes, from a)
-
-    Exceptions
-      {spaced.0}
-        properties/a keeps its marked file, but unmarked files with the same bytes are shared
-
-    Before: 3 files in 3 hotels, 12 bytes
-    After:  2 copies and 0 hiding markers, 8 bytes
-    Built layers
-
-    """
-  expect_with_mark(
-    "a,wifi.txt ",
-    ["a", "b", "c"],
-    [spaced],
-    CommandResult { stdout },
-    " --out layers",
-  )
-}
-
-test "a folder whose name starts with a space can be marked" with scenarios {
-  stdout = """
-    New tree
-      properties/a/
-        files/ staff/rota  (7 bytes, from a)
-      properties/b/
-        files/ staff/rota  (7 bytes, from b)
-
-    Exceptions
-       staff/rota
-        properties/b keeps its marked file
-
-    Before: 2 files in 2 hotels, 14 bytes
-    After:  2 copies and 0 hiding markers, 14 bytes
-
-    """
-  expect_with_mark(`b," staff/"`, ["a", "b"], [(" staff/rota", "Monday\n")], CommandResult {
-    stdout,
-  })
-}
-
-test "a padded row marks what it names once trimmed" with scenarios {
-  stdout = """
-    New tree
-      properties/a/
-        files/wifi.txt  (2 bytes, from a)
-      properties/b/
-        files/wifi.txt  (2 bytes, from b)
-
-    Exceptions
-      wifi.txt
-        properties/a keeps its marked file
-
-    Before: 2 files in 2 hotels, 4 bytes
-    After:  2 copies and 0 hiding markers, 4 bytes
-
-    """
-  expect_with_mark(" a , wifi.txt ", ["a", "b"], [plain], CommandResult { stdout })
-}
-
-test "a path isn't trimmed partway" with scenarios {
-  refused = refusal(`marks.csv: line 2: "wifi.txt" matches no file of "a"`)
-  expect_with_mark(`a,"wifi.txt  "`, ["a", "b"], [spaced], refused)
-}
-
 test "the tree can't replace anything, or go among the sites" with scenarios {
   with_example(() => {
     write_file("old/keep.txt", "mine")

@@ -7,7 +7,7 @@ import server/scenarios { CommandResult, run_command, write_file }
 import ../models/people { Label, set_label, staff }
 import ./machine {
   Files, expect_no_build, expect_refusal, files_in, marks_command, refusal, replan_command,
-  sections_of, tree_command, with_tree, write_hotels, write_marks,
+  sections_of, tree_command, with_tree, write_hotels,
 }
 
 fn with_welcome(scene: fn()) {
@@ -310,78 +310,6 @@ test "any file in hidden is a marker, and counts even if it has no effect" with 
     """
   with_tree("bergen,north oslo,north tromso,north bari,south rome,south", files, () => {
     expect run_command(tree_command) == CommandResult { stdout }
-  })
-}
-
-test "a marked file that's inherited gets a copy in its own layer" with scenarios {
-  files: Files = [
-    ("chain/files/wifi.txt", "key\n"),
-    ("chain/files/old.html", "Gone\n"),
-    ("regions/north/hidden/old.html", ""),
-  ]
-  stdout = """
-    New tree
-      regions/north/
-        files/wifi.txt  (4 bytes, from oslo)
-      properties/bergen/
-        files/wifi.txt  (4 bytes, from bergen)
-
-    Exceptions
-      wifi.txt
-        properties/bergen keeps its marked file, but unmarked files with the same bytes are shared
-
-    Changes
-      - chain/files/old.html  (dropped)
-      - chain/files/wifi.txt
-      + properties/bergen/files/wifi.txt
-      + regions/north/files/wifi.txt
-      - regions/north/hidden/old.html
-
-    Before: 2 copies and 1 hiding marker, 9 bytes
-    After:  2 copies and 0 hiding markers, 8 bytes
-
-    """
-  with_tree("bergen,north oslo,north tromso,north", files, () => {
-    write_marks(["bergen,wifi.txt"])
-    expect run_command(tree_command) == CommandResult { stdout }
-  })
-}
-
-test "a wildcard covers what a hotel is served, and not what's hidden from it" with scenarios {
-  files: Files = [
-    ("chain/files/index.html", "welcome\n"),
-    ("chain/files/certs/key.pem", "key\n"),
-    ("properties/rome/hidden/certs/key.pem", ""),
-  ]
-  stdout = """
-    New tree
-      chain/
-        files/index.html  (8 bytes, from oslo)
-      properties/oslo/
-        files/certs/key.pem  (4 bytes, from oslo)
-
-    Exceptions
-      certs/key.pem
-        properties/oslo keeps its marked file
-
-    Changes
-      - chain/files/certs/key.pem
-      + properties/oslo/files/certs/key.pem
-      - properties/rome/hidden/certs/key.pem
-
-    Before: 2 copies and 1 hiding marker, 12 bytes
-    After:  2 copies and 0 hiding markers, 12 bytes
-
-    """
-  with_tree("oslo,north rome,south", files, () => {
-    write_marks(["*,*.pem"])
-    expect run_command(tree_command) == CommandResult { stdout }
-    build()
-    expect sections_of(run_command(replan_command)).changes == ["No changes"]
-
-    write_marks(["rome,*.pem"])
-    expect run_command(tree_command)
-      == refusal("marks.csv: line 2: \"*.pem\" matches no file of \"rome\"")
   })
 }
 

@@ -92,8 +92,10 @@ pub fn expect_no_build(line: Str, message: Str) {
   expect io.list_names(".") == names
 }
 
-// The command is refused, with --out and without.
+// The same, with --out and without.
 pub fn expect_refusal(line: Str, message: Str) {
+  names = io.list_names(".")
   expect run_command(line) == refusal(message)
+  expect io.list_names(".") == names
   expect_no_build(line, message)
 }
