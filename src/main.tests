@@ -1,321 +1,33 @@
-// These tests run the real main on a simulated machine.
+// Runs on drawn chains and trees, which are compared with the models.
 import file_details
 import random
-import server/scenarios {
-  CommandResult, becomes_true, check_all_or_nothing, check_concurrent, main_host, read_file,
-  run_command, set_disk_fault, start_command, write_file,
-}
-import unix { Process }
+import server/scenarios { CommandResult, main_host, run_command, write_file }
 import ./models/described { Opened, Tree }
 import ./models/edited { EditedTree }
-import ./models/people { Label, Person, Right, label_of, root, set_label, staff, www_data }
-import ./permissions { Mode }
+import ./models/people { Person, Right, Label, label_of, root, www_data }
 import ./models/samples { SampleChain, SamplePath }
-
-const command = "sites --hotels hotels.csv"
-
-// A chain of five hotels, with a little of everything.
-fn with_example(scene: fn()) {
-  scenarios.run(main, autostart: false, () => {
-    write_file(
-      "hotels.csv",
-      "property,region\noslo,north\nbergen,north\ntromso,north\nrome,south\nbari,south\n",
-    )
-    for hotel in ["oslo", "bergen", "tromso", "rome", "bari"] {
-      write_file("sites/{hotel}/index.html", "Welcome")
-      write_file("sites/{hotel}/wifi.txt", "guest")
-    }
-
-    for hotel in ["oslo", "bergen", "rome", "bari"] { write_file("sites/{hotel}/spa.html", "Spa") }
-    for hotel in ["oslo", "bergen"] { write_file("sites/{hotel}/img/logo.svg", "fjord") }
-    write_file("sites/tromso/img/logo.svg", "aurora")
-    write_file("marks.csv", "property,path\nrome,wifi.txt\n")
-    scene()
-  })
+import ./permissions { Mode }
+import ./runs/machine {
+  build_with_group, files_in, marks_command, replan_command, sections_of, tree_command,
+  with_machine, write_hotels, write_marks,
 }
-
-const example_preview = """
-  New tree
-    chain/
-      files/index.html  (7 bytes, from bergen)
-      files/spa.html  (3 bytes, from bergen)
-      files/wifi.txt  (5 bytes, from bergen)
-    regions/north/
-      files/img/logo.svg  (5 bytes, from bergen)
-    properties/tromso/
-      files/img/logo.svg  (6 bytes, from tromso)
-      hidden/spa.html
-    properties/rome/
-      files/wifi.txt  (5 bytes, from rome)
-
-  Exceptions
-    img/logo.svg
-      properties/tromso replaces the copy in regions/north
-    spa.html
-      properties/tromso hides the copy in chain
-    wifi.txt
-      properties/rome keeps its marked file, but unmarked files with the same bytes are shared
-
-  Before: 17 files in 5 hotels, 88 bytes
-  After:  6 copies and 1 hiding marker, 31 bytes
-
-  """
-
-fn refusal(message: Str) -> CommandResult {
-  CommandResult { exit_code: 1, stderr: "hoist: {message}\n" }
-}
-
-test "the preview shows the tree, the exceptions and the saving" with scenarios {
-  with_example(() => {
-    expect run_command("{command} --marks marks.csv") == CommandResult { stdout: example_preview }
-  })
-}
-
-test "the list of hotels has to match the folders" with scenarios {
-  with_example(() => {
-    write_file("sites/.git/HEAD", "")
-    write_file("sites/README", "")
-    expect run_command(command).exit_code == 0
-
-    write_file("sites/pisa/index.html", "Welcome")
-    expect run_command(command) == refusal("sites/pisa isn't in the list of hotels")
-
-    write_file("other/pisa/index.html", "Welcome")
-    write_file("other.csv", "property,region\npisa,south\nsiena,south\n")
-    expect run_command("other --hotels other.csv") == refusal("other/siena: no such file or folder")
-  })
-}
-
-test "a mistake in the list names its file and line" with scenarios {
-  with_example(() => {
-    write_file("hotels.csv", "property,region\noslo,north\noslo,south\n")
-    expect run_command(command) == refusal("hotels.csv: line 3: oslo is listed twice")
-    write_file("hotels.csv", "property,region\noslo\n")
-    expect run_command(command)
-      == refusal("hotels.csv: a row has a different number of cells than the header, on line 2")
-  })
-}
-
-test "a mistaken mark names its file and line" with scenarios {
-  with_example(() => {
-    write_file("marks.csv", "property,path\noslo,wifi.txt\ntromso,spa.html\n")
-    expect run_command("{command} --marks marks.csv")
-      == refusal(`marks.csv: line 3: "spa.html" matches no file of "tromso"`)
-  })
-}
-
-test "a file that can't be read stops the run" with scenarios {
-  with_example(() => {
-    main_host().edit_disk(disk => { disk.denied = ["sites/rome/spa.html"] })
-    expect run_command(command) == refusal("sites/rome: access is denied")
-  })
-}
-
-test "a wrong command line exits with 2" with scenarios {
-  with_example(() => { expect run_command("sites").exit_code == 2 })
-}
-
-test "an option that's given twice is refused, so that no list is dropped" with scenarios {
-  with_example(() => {
-    write_file("more.csv", "property,path\noslo,index.html\n")
-    (option, value) = each(("--marks", "more.csv"), ("--hotels", "hotels.csv"), ("--out", "other"))
-    expect run_command("{command} --marks marks.csv --out new {option} {value}")
-      == CommandResult { exit_code: 2, stderr: "hoist: {option} was given twice (see --help)\n" }
-  })
-}
-
-// Returns every file on the machine whose path starts with `prefix`, as "path=contents".
-fn files_below(prefix: Str) -> List<Text> {
-  var found = List<Text>()
-  main_host().edit_disk(disk => {
-    for path, bytes in disk.files {
-      if path.starts_with(prefix) { found.push("{path}={bytes.utf8_lossy()}") }
-    }
-  })
-
-  found.sorted()
-}
-
-test "a preview writes nothing, and a build adds just the tree that it showed" with scenarios {
-  with_example(() => {
-    before = files_below("")
-    expect run_command("{command} --marks marks.csv").exit_code == 0
-    expect files_below("") == before
-
-    expect run_command("{command} --marks marks.csv --out new")
-      == CommandResult { stdout: "{example_preview}Built new\n" }
-    tree: List<Text> = [
-      "new/chain/files/index.html=Welcome",
-      "new/chain/files/spa.html=Spa",
-      "new/chain/files/wifi.txt=guest",
-      "new/regions/north/files/img/logo.svg=fjord",
-      "new/properties/tromso/files/img/logo.svg=aurora",
-      "new/properties/tromso/hidden/spa.html=",
-      "new/properties/rome/files/wifi.txt=guest",
-    ]
-    expect files_below("") == (before + tree).sorted()
-  })
-}
-
-test "the tree can't replace anything, or go among the sites" with scenarios {
-  with_example(() => {
-    write_file("old/keep.txt", "mine")
-    before = files_below("")
-    expect run_command("{command} --out old") == refusal("old already exists")
-    expect run_command("{command} --out hotels.csv") == refusal("hotels.csv already exists")
-    expect run_command("{command} --out sites/oslo/new")
-      == refusal("sites/oslo/new is inside sites, which is never changed")
-    expect files_below("") == before
-  })
-}
-
-test "every layer gets a folder, even if it's empty" with scenarios {
-  with_example(() => {
-    expect run_command("{command} --out new").exit_code == 0
-    expect io.list_names("new") == ["chain", "properties", "regions"]
-    expect io.list_names("new/regions") == ["north", "south"]
-    expect io.list_names("new/properties") == ["bari", "bergen", "oslo", "rome", "tromso"]
-    expect io.list_names("new/properties/bari").is_empty()
-  })
-}
-
-test "a build that can't be done changes nothing" with scenarios {
-  with_example(() => {
-    file_details.make_symlink("elsewhere", "dangling")
-    before = files_below("")
-    names = io.list_names(".")
-    expect run_command("{command} --out {each("missing/new", "dangling")}").exit_code == 1
-    expect files_below("") == before
-    expect io.list_names(".") == names
-  })
-}
-
-test "a site that holds a killed build's draft can't be built" with scenarios {
-  with_example(() => {
-    write_file("sites/oslo/.partial-tree-of-old/page.html", "Draft")
-    names = io.list_names(".")
-    expect run_command("{command} --out new").exit_code == 1
-    expect io.list_names(".") == names
-  })
-}
-
-test "a build has succeeded even if nobody reads its last line, as after `| head`" with scenarios {
-  with_example(() => {
-    set_disk_fault(:slow(1s))
-    build = start_command("{command} --marks marks.csv --out new")
-    expect becomes_true(1s, () => build.stdout() == example_preview)
-    build.close_output()
-    expect build.wait_for_exit(10m) == 0
-    expect build.stderr()
-      == "hoist: built new, but couldn't print that: standard output: it's closed\n"
-    expect read_file("new/chain/files/index.html") == "Welcome"
-  })
-}
-
-test "a preview that can't be printed isn't built" with scenarios {
-  with_example(() => {
-    build = start_command("{command} --out new")
-    build.close_output()
-    expect build.wait_for_exit(10m) == 1
-    expect files_below("new/").is_empty()
-  })
-}
-
-test "whatever fails, the tree appears whole or not at all" with scenarios {
-  set_time_limit(300s)
-  with_example(() => check_all_or_nothing("{command} --out new"))
-}
-
-test "two builds of one folder at once leave one whole tree" with scenarios {
-  with_example(
-    () => check_concurrent("{command} --out new", "{command} --marks marks.csv --out new")
-  )
-}
-
-// Labels everything below sites/.
-fn label_sites(folders: Label, files: Label) {
-  for entry in io.walk("sites", _ => true) {
-    set_label(entry.path, if entry.stat.kind is :folder { folders } else { files })
-  }
-}
-
-fn build_with_group(group: Int, options: Str = "") -> CommandResult {
-  main_host().edit_disk(disk => { disk.group = group })
-  Process.group.answer_next(group)
-  run_command("{command} --marks marks.csv --out new{options}")
-}
-
-test "sites that only the server's group can read are only built with that group" with scenarios {
-  with_example(() => {
-    files = each(Label { mode: 0o640, group: www_data }, Label { mode: 0o644 })
-    label_sites(Label { mode: 0o750, group: www_data }, files)
-    names = io.list_names(".")
-    expect build_with_group(root) == refusal(
-      "sites/bergen relies on its group, 33, and the tree's would be 0, so build as group 33"
-    )
-    expect io.list_names(".") == names
-
-    expect build_with_group(www_data) == CommandResult { stdout: "{example_preview}Built new\n" }
-    expect label_of("new/chain/files/index.html") == Label { mode: 0o640, group: www_data }
-  })
-}
-
-test "another user's private file can be previewed, but not built" with scenarios {
-  with_example(() => {
-    set_label("sites/rome/wifi.txt", Label { mode: 0o600, user: www_data, group: www_data })
-    expect build_with_group(root) == refusal(
-      "sites/rome/wifi.txt relies on its owner, 33, and the tree's would be 0, so build as user 33"
-    )
-    expect run_command("{command} --marks marks.csv") == CommandResult { stdout: example_preview }
-  })
-}
-
-test "another group's right to write doesn't pass to the tree's group" with scenarios {
-  with_example(() => {
-    theirs = Label { mode: 0o664, user: www_data, group: staff }
-    label_sites(Label { ..theirs, mode: 0o775 }, theirs)
-    expect build_with_group(root).exit_code == 0
-    expect label_of("new/chain/files/index.html") == Label { mode: 0o644 }
-    expect label_of("new/properties/rome/files/wifi.txt") == Label { mode: 0o644 }
-  })
-}
-
-test "what's closed to just another group isn't closed to the tree's" with scenarios {
-  with_example(() => {
-    label_sites(Label { mode: 0o705, group: staff }, Label { mode: 0o604, group: staff })
-    expect build_with_group(www_data).exit_code == 0
-    expect label_of("new/chain/files/index.html") == Label { mode: 0o644, group: www_data }
-  })
-}
-
-// The rest builds drawn chains.
 
 // Writes the chain's sites and lists. The lists' rows are in reverse, since their order is free.
 fn write_chain(chain: Chain, folder: Path = "sites") {
-  var listed = "", marked = ""
+  var listed = List<Text>(), marked = List<Text>()
   for region in chain.regions {
     for hotel in region.hotels {
-      listed = "{hotel.name},{region.name}\n{listed}"
+      listed.push("{hotel.name},{region.name}")
       io.make_folders("{folder}/{hotel.name}")
       for path, file in hotel.files {
         write_file("{folder}/{hotel.name}/{path}", samples.texts[file.version])
-        if file.is_marked { marked = "{hotel.name},{path}\n{marked}" }
+        if file.is_marked { marked.push("{hotel.name},{path}") }
       }
     }
   }
 
-  write_file("hotels.csv", "property,region\n{listed}")
-  write_file("marks.csv", "property,path\n{marked}")
-}
-
-fn built_tree() -> Tree {
-  main_host().edit_disk(
-    disk => Map.of_pairs(
-      disk.files.filter_map(
-        (path, bytes) => path.strip_prefix("new/").map(name => ("{name}", bytes.utf8_lossy()))
-      )
-    )
-  )
+  write_hotels("hotels.csv", listed.reversed().join(" "))
+  write_marks(marked.reversed())
 }
 
 // The server's lookup, as README.md gives it.
@@ -343,16 +55,16 @@ fn check_sites(tree: Tree, chain: Chain) {
 }
 
 fn check_build(chain: Chain) {
-  scenarios.run(main, autostart: false, () => {
+  with_machine(() => {
     write_chain(chain)
-    before = files_below("")
-    previewed = run_command("{command} --marks marks.csv")
-    expect files_below("") == before
+    before = files_in("")
+    previewed = run_command(marks_command)
+    expect files_in("") == before
 
-    built = run_command("{command} --marks marks.csv --out new")
-    expect files_below("") == (before + files_below("new/")).sorted()
+    built = run_command("{marks_command} --out new")
+    expect files_in("").filter(((name, _)) => not name.starts_with("new/")) == before
 
-    tree = built_tree()
+    tree = Map.of_pairs(files_in("new"))
     check_sites(tree, chain)
     expect previewed == CommandResult { stdout: described.preview_of(tree, chain) }
     expect built == CommandResult { stdout: "{previewed.stdout}Built new\n" }
@@ -419,11 +131,16 @@ fn originals_by_copy(tree: Tree, chain: Chain) -> Map<Text, List<Text>> {
 
 // Finds where someone who's in the tree's group, or in none, can now read what they couldn't. With
 // a layered tree, `served` has the old copy that each hotel's file was.
-fn opened_by_build(chain: Chain, group: Int, served: Map<Text, Text> = Map()) -> Opened {
+fn opened_by_build(
+  tree: Tree,
+  chain: Chain,
+  group: Int,
+  served: Map<Text, Text> = Map(),
+) -> Opened {
   before = people.labels("sites")
   after = people.labels("new")
   var opened = Opened()
-  for name, originals in originals_by_copy(built_tree(), chain) {
+  for name, originals in originals_by_copy(tree, chain) {
     for original in originals {
       file = original.trim_prefix("sites/")
       was = "sites/{served.get(file) else file}"
@@ -455,13 +172,13 @@ test "each copy gets its permissions from just the files that it replaces" (seed
     with scenarios {
   set_time_limit(120s)
   chain = samples.busy_chain(seed)
-  scenarios.run(main, autostart: false, () => {
+  with_machine(() => {
     write_chain(chain)
     usable = draw_modes(seed)
-    previewed = run_command("{command} --marks marks.csv")
-    expect run_command("{command} --marks marks.csv --out new").exit_code == 0
-    tree = built_tree()
-    expect previewed.stdout == described.preview_of(tree, chain, opened_by_build(chain, root))
+    previewed = run_command(marks_command)
+    expect run_command("{marks_command} --out new").exit_code == 0
+    tree = Map.of_pairs(files_in("new"))
+    expect previewed.stdout == described.preview_of(tree, chain, opened_by_build(tree, chain, root))
 
     replaced = originals_by_copy(tree, chain)
     expect replaced.size == tree.count((name, _) => name.contains("/files/"))
@@ -513,7 +230,7 @@ test "a build keeps people's rights, whatever the owners and umask, or is refuse
   set_time_limit(120s)
   chain = samples.busy_chain(seed)
   group = if seed % 2 == 0 { root } else { www_data }
-  scenarios.run(main, autostart: false, () => {
+  with_machine(() => {
     write_chain(chain)
     people.draw_labels(seed, group)
     reasons = people.reasons_to_refuse(group)
@@ -521,9 +238,10 @@ test "a build keeps people's rights, whatever the owners and umask, or is refuse
     main_host().edit_disk(disk => { disk.default_umask = umask })
     built = build_with_group(group)
     if built.exit_code == 0 {
-      check_rights(originals_by_copy(built_tree(), chain), group)
+      tree = Map.of_pairs(files_in("new"))
+      check_rights(originals_by_copy(tree, chain), group)
       check_folders_and_markers(group)
-      preview = described.preview_of(built_tree(), chain, opened_by_build(chain, group))
+      preview = described.preview_of(tree, chain, opened_by_build(tree, chain, group))
       expect built.stdout == "{preview}Built new\n"
       expect reasons.is_empty()
     } else {
@@ -538,13 +256,10 @@ test "a build keeps people's rights, whatever the owners and umask, or is refuse
 
 // The rest plans again from drawn trees, which are in sites/.
 
-const from_tree = " --layered today.csv"
-
 // Writes the tree and the lists, and in copies/, the sites that it serves.
 fn write_tree(drawn: EditedTree) {
   write_chain(drawn.chain, "copies")
-  rows = drawn.today.map((hotel, region) => "{hotel},{region}\n")
-  write_file("today.csv", "property,region\n{rows.join("")}")
+  write_hotels("today.csv", drawn.today.map((hotel, region) => "{hotel},{region}").join(" "))
   for folder in drawn.layers { io.Folder.open_or_create("sites").make_folders(folder) }
   for name, text in drawn.tree { write_file("sites/{name}", text) }
 }
@@ -554,29 +269,28 @@ test "an edited tree is planned as its sites' full copies would be, and then sta
 ) with scenarios {
   set_time_limit(120s)
   drawn = edited.draw(seed)
-  scenarios.run(main, autostart: false, () => {
+  with_machine(() => {
     write_tree(drawn)
-    before = files_below("")
-    built = build_with_group(root, from_tree)
-    expect files_below("") == (before + files_below("new/")).sorted()
+    before = files_in("")
+    built = build_with_group(root, tree_command)
+    expect files_in("").filter(((name, _)) => not name.starts_with("new/")) == before
 
-    tree = built_tree()
+    tree = Map.of_pairs(files_in("new"))
     check_sites(tree, drawn.chain)
     preview = described.layered_preview_of(drawn.tree, drawn.today, tree, drawn.chain)
     expect built == CommandResult { stdout: "{preview}Built new\n" }
 
-    lists = "--hotels hotels.csv --marks marks.csv"
-    expect run_command("new --layered hotels.csv {lists}").stdout.contains("\n\nNo changes\n\n")
+    expect sections_of(run_command(replan_command)).changes == ["No changes"]
 
     io.remove_tree("new")
-    expect run_command("copies {lists} --out new").exit_code == 0
-    expect built_tree() == tree
+    expect run_command("copies --hotels hotels.csv --marks marks.csv --out new").exit_code == 0
+    expect Map.of_pairs(files_in("new")) == tree
   })
 }
 
 // Returns the names of the old copies that each new one is served in place of.
-fn old_copies_by_copy(drawn: EditedTree) -> Map<Text, List<Text>> {
-  var replaced = originals_by_copy(built_tree(), drawn.chain)
+fn old_copies_by_copy(tree: Tree, drawn: EditedTree) -> Map<Text, List<Text>> {
+  var replaced = originals_by_copy(tree, drawn.chain)
   for _, edit originals in replaced {
     originals = originals.map(original => "sites/{drawn.served[original.trim_prefix("sites/")]}")
   }
@@ -589,18 +303,18 @@ test "a build from a tree keeps people's rights, or is refused for a copy that's
   set_time_limit(120s)
   drawn = edited.draw(seed)
   group = if seed % 2 == 0 { root } else { www_data }
-  scenarios.run(main, autostart: false, () => {
+  with_machine(() => {
     write_tree(drawn)
     people.draw_labels(seed, group)
     var reasons = people.reasons_to_refuse(group)
     reasons.retain((name, _) => drawn.served.any((_, at) => "sites/{at}/".starts_with("{name}/")))
-    built = build_with_group(group, from_tree)
+    built = build_with_group(group, tree_command)
     if reasons.is_empty() {
       expect built.exit_code == 0
-      check_rights(old_copies_by_copy(drawn), group)
-      opened = opened_by_build(drawn.chain, group, drawn.served)
-      preview =
-        described.layered_preview_of(drawn.tree, drawn.today, built_tree(), drawn.chain, opened)
+      tree = Map.of_pairs(files_in("new"))
+      check_rights(old_copies_by_copy(tree, drawn), group)
+      opened = opened_by_build(tree, drawn.chain, group, drawn.served)
+      preview = described.layered_preview_of(drawn.tree, drawn.today, tree, drawn.chain, opened)
       expect built.stdout == "{preview}Built new\n"
     } else {
       expect built.exit_code == 1 and built.stdout == "" and not io.exists("new")

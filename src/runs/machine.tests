@@ -1,6 +1,7 @@
 // The tests in this folder run the real main on a simulated machine, and each file is about one
 // subject. These are the helpers that they share. SITES is always sites/, even if it's a tree.
 import io
+import unix { Process }
 import server/scenarios { CommandResult, main_host, run_command, write_file }
 import ../main
 
@@ -56,6 +57,13 @@ pub fn in_each(hotels: Str, site: Files) -> Files {
   hotels.words()
     .list()
     .flat_map(row => site.map(((path, text)) => ("{row.cut(',').0}/{path}", copy text)))
+}
+
+// Builds new/ as root, with this group.
+pub fn build_with_group(group: Int, line: Str = marks_command) -> CommandResult {
+  main_host().edit_disk(disk => { disk.group = group })
+  Process.group.answer_next(group)
+  run_command("{line} --out new")
 }
 
 // Returns the files below a folder, sorted by their names within it. "" is the whole disk.

@@ -1,5 +1,6 @@
 // Runs with marks: on files and folders, with spaces, wildcards and accents, and in a tree.
 import server/scenarios { CommandResult, run_command }
+import ./example { with_example }
 import ./machine {
   Files, expect_refusal, files_in, in_each, marks_command, refusal, replan_command, sections_of,
   tree_command, with_sites, with_tree, write_marks,
@@ -15,6 +16,14 @@ test "a marked folder stays in each hotel, and a file with a longer name is shar
       ("properties/oslo/files/img/staff/ann.jpg", "Ann"),
       ("regions/north/files/img2", "Pool"),
     ]
+  })
+}
+
+test "a mistaken mark names its file and line" with scenarios {
+  with_example(() => {
+    write_marks(["oslo,wifi.txt", "tromso,spa.html"])
+    expect run_command(marks_command)
+      == refusal(`marks.csv: line 3: "spa.html" matches no file of "tromso"`)
   })
 }
 
