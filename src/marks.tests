@@ -100,6 +100,17 @@ test "a wildcard is matched as written and trimmed, without a final slash" {
   expect marked_among(["a", "b/c"], "*,{each("*", "*/")}") == ["a", "b/c"]
 }
 
+test "a row in NFC is only compared with a path in NFC" {
+  // In NFC, the dot below joins the e, and the acute accent is left over.
+  stored = "\u{e9}\u{323}"
+  expect marked_among([stored], "*,\u{e9}*") == [stored]
+  expect marked_among([stored], "*,\u{1eb9}*") == [stored]
+  expect marked_among([stored], "*,e\u{301}*") fails Problem { .. }
+
+  // In NFC, the Kelvin sign is a K, which makes this a set.
+  expect marked_among(["K", "\u{212a}", "k"], "*,[\u{212a}]") == ["K", "\u{212a}"]
+}
+
 test "a list without its header is refused, and not taken for an empty one" {
   expect parse(each("oslo,wifi.txt\n", "")) fails Problem {
     message: "line 1: expected a header with the columns property and path",

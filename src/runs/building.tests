@@ -6,7 +6,9 @@ import server/scenarios {
   set_disk_fault, start_command, write_file,
 }
 import ./example { example_preview, with_example }
-import ./machine { Files, command, files_in, marks_command, refusal }
+import ./machine {
+  Files, command, files_in, in_each, marks_command, refusal, with_sites, write_hotels,
+}
 
 test "a preview writes nothing, and a build adds just the tree that it showed" with scenarios {
   with_example(() => {
@@ -26,6 +28,57 @@ test "a preview writes nothing, and a build adds just the tree that it showed" w
       ("new/properties/rome/files/wifi.txt", "guest"),
     ]
     expect files_in("") == (before + tree).sorted()
+  })
+}
+
+test "no name is reserved, one hotel's file can be the others' folder, and a tree is built once"
+    with scenarios {
+  three = "bergen,north bodo,north oslo,north"
+  files = in_each(three, [("menu/wine.html", "Red\n"), ("hidden/empty", "")])
+    + in_each("tromso,north", [("menu", "Soup\n"), ("hidden/empty", "")])
+  stdout = """
+    New tree
+      regions/north/
+        files/hidden/empty  (0 bytes, from bergen)
+        files/menu/wine.html  (4 bytes, from bergen)
+      properties/tromso/
+        files/menu  (5 bytes, from tromso)
+        hidden/menu/wine.html
+
+    Exceptions
+      menu/wine.html
+        properties/tromso hides the copy in regions/north
+
+    Before: 8 files in 4 hotels, 17 bytes
+    After:  3 copies and 1 hiding marker, 9 bytes
+    Built layers
+
+    """
+  tree: Files = [
+    ("properties/tromso/files/menu", "Soup\n"),
+    ("properties/tromso/hidden/menu/wine.html", ""),
+    ("regions/north/files/hidden/empty", ""),
+    ("regions/north/files/menu/wine.html", "Red\n"),
+  ]
+  with_sites("{three} tromso,north", files, () => {
+    expect run_command("{command} --out layers") == CommandResult { stdout }
+    expect files_in("layers") == tree
+    expect run_command("{command} --out layers") == refusal("layers already exists")
+    expect files_in("layers") == tree
+  })
+}
+
+test "--out's name is checked before the list of hotels, and the folder above it before the sites"
+    with scenarios {
+  with_example(() => {
+    write_hotels("hotels.csv", "oslo,north oslo,south")
+    expect run_command("{command} --out marks.csv") == refusal("marks.csv already exists")
+    expect run_command("{command} --out missing/new")
+      == refusal("hotels.csv: line 3: oslo is listed twice")
+
+    write_hotels("hotels.csv", "oslo,north")
+    expect run_command("{command} --out missing/new")
+      == refusal("missing/new: no such file or folder")
   })
 }
 

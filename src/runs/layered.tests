@@ -20,7 +20,8 @@ fn build() {
 
 test "a tree doesn't remember its marks, so they have to be given" with scenarios {
   with_welcome(() => {
-    expect run_command("sites --layered hotels.csv --hotels hotels.csv --out new").exit_code == 2
+    run = run_command("sites --layered today.csv --hotels hotels.csv{each("", " --out new")}")
+    expect run.exit_code == 2 and run.stdout == "" and run.stderr.contains("--marks")
     expect not io.exists("new")
   })
 }
@@ -273,6 +274,38 @@ test "a hotel that moves keeps its site, and its old region vanishes" with scena
     write_hotels("hotels.csv", "oslo,south bari,south rome,south pisa,south")
     expect run_command("{tree_command} --out new") == CommandResult { stdout }
     expect io.list_names("new/regions") == ["south"]
+  })
+}
+
+test "two regions that swap their hotels swap their copies, and drop nothing" with scenarios {
+  files: Files = [
+    ("regions/north/files/terms.html", "Norway\n"),
+    ("regions/south/files/terms.html", "Italy\n"),
+  ]
+  stdout = """
+    New tree
+      regions/north/
+        files/terms.html  (6 bytes, from bari)
+      regions/south/
+        files/terms.html  (7 bytes, from bergen)
+
+    No exceptions
+
+    Changes
+      bari moves from south to north
+      bergen moves from north to south
+      oslo moves from north to south
+      rome moves from south to north
+      ~ regions/north/files/terms.html
+      ~ regions/south/files/terms.html
+
+    Before: 2 copies and 0 hiding markers, 13 bytes
+    After:  2 copies and 0 hiding markers, 13 bytes
+
+    """
+  with_tree("bergen,north oslo,north bari,south rome,south", files, () => {
+    write_hotels("hotels.csv", "bergen,south oslo,south bari,north rome,north")
+    expect run_command(tree_command) == CommandResult { stdout }
   })
 }
 

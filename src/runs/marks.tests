@@ -292,6 +292,37 @@ test "a set marks the files with one of its characters" with scenarios {
   })
 }
 
+test "a row with a set marks what it spells out, as well as what it matches" with scenarios {
+  site: Files = [("key[1].pem", "copy\n"), ("key1.pem", "one\n"), ("key2.pem", "second\n")]
+  stdout = """
+    New tree
+      chain/
+        files/key2.pem  (7 bytes, from oslo)
+      properties/oslo/
+        files/key1.pem  (4 bytes, from oslo)
+        files/key[1].pem  (5 bytes, from oslo)
+      properties/rome/
+        files/key1.pem  (4 bytes, from rome)
+        files/key[1].pem  (5 bytes, from rome)
+
+    Exceptions
+      key1.pem
+        properties/oslo keeps its marked file
+        properties/rome keeps its marked file
+      key[1].pem
+        properties/oslo keeps its marked file
+        properties/rome keeps its marked file
+
+    Before: 6 files in 2 hotels, 32 bytes
+    After:  5 copies and 0 hiding markers, 25 bytes
+
+    """
+  with_sites(two_regions, in_each(two_regions, site), () => {
+    write_marks(["*,key[1].pem"])
+    expect run_command(marks_command) == CommandResult { stdout }
+  })
+}
+
 test "a padded wildcard marks the folders that it matches" with scenarios {
   site: Files = [
     ("staff-a/rota", "Monday\n"),

@@ -1,13 +1,15 @@
 // Runs on drawn chains and trees, which are compared with the models.
 import file_details
+import io
 import random
 import server/scenarios { CommandResult, main_host, run_command, write_file }
-import ./models/described { Opened, Tree }
-import ./models/edited { EditedTree }
-import ./models/people { Person, Right, Label, label_of, root, www_data }
-import ./models/samples { SampleChain, SamplePath }
-import ./permissions { Mode }
-import ./runs/machine {
+import ../chain { Chain }
+import ../models/described { Opened, Tree }
+import ../models/edited { EditedTree }
+import ../models/people { Person, Right, Label, label_of, root, www_data }
+import ../models/samples { SampleChain, SamplePath }
+import ../permissions { Mode }
+import ./machine {
   build_with_group, files_in, marks_command, replan_command, sections_of, tree_command,
   with_machine, write_hotels, write_marks,
 }
