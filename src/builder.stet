@@ -8,6 +8,7 @@ import unix { FileInfo, Process, ProcessControl }
 import ./chain { Chain, Content }
 import ./layers { Copy, Plan }
 import ./listing { as_listed }
+import ./paths
 import ./permissions { Owners }
 import ./problem { Problem }
 import ./sites
@@ -83,10 +84,10 @@ fn jobs_for(plan: Plan) -> List<Job> {
 
 // Adds the folders above `name` that aren't among `folders` yet.
 fn add_folders(edit jobs: List<Job>, edit folders: Set<Text>, name: Str) {
-  for at, byte in name.bytes {
-    if byte == '/' and not folders.has(name[..at]) {
-      folders.add(name[..at])
-      jobs.push(:folder(name[..at]))
+  for folder in paths.folders_above(name) {
+    if not folders.has(folder) {
+      folders.add(folder)
+      jobs.push(:folder(folder))
     }
   }
 }

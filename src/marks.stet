@@ -1,6 +1,7 @@
 // Reads the list of files that belong to one property, and marks them.
 import unicode
 import ./chain { Chain, Hotel, Region, SiteFile }
+import ./paths
 import ./problem
 import ./sheet
 import ./wildcards { Pattern }
@@ -96,18 +97,6 @@ fn Mark.is_among(self, keys: Set<Key>) -> Bool {
   keys.has(@exact_key()) or keys.has(@trimmed_key())
 }
 
-// Returns the path, and each folder above it.
-fn paths_covering(path: Str) -> List<Text> {
-  claim every other: Text { result.has(other) == is_within(path, other) }
-
-  var paths: List<Text> = [path]
-  for at, byte in path.bytes {
-    if byte == '/' { paths.push(path[..at]) }
-  }
-
-  paths
-}
-
 // Returns each key that covers the file.
 fn keys_for(hotel: Str, path: Str) -> List<Key> {
   claim every key: Key {
@@ -115,7 +104,7 @@ fn keys_for(hotel: Str, path: Str) -> List<Key> {
       == ((key.property == "*" or key.property == hotel) and is_within(path, key.path))
   }
 
-  paths_covering(path).flat_map(covering => {
+  ([path] + paths.folders_above(path)).flat_map(covering => {
     [hotel, every_property].map(property => Key { property, path: covering })
   })
 }

@@ -1,6 +1,7 @@
 // A layered tree that's in use today, and what the server gives each hotel from it.
 import ./chain { Hotel, Region, SiteFile }
 import ./hierarchy
+import ./paths { is_below }
 import ./rules
 
 // A position in `OldTree.copies`.
@@ -97,10 +98,6 @@ pub fn OldTree.served_to(self, hotel: Str, inherited: Map<Text, Copies>) -> Copi
 // A file, and another that needs its name for a folder.
 pub data Clash { file: Text, below: Text }
 
-pub spec fn is_below(path: Str, folder: Str) -> Bool {
-  (folder.bytes + ['/']).is_prefix_of(path.bytes)
-}
-
 pub fn clash_in(served: Copies) -> Clash? {
   claim if result is some(clash) {
     served.has(clash.file) and served.has(clash.below) and is_below(clash.below, clash.file)
@@ -113,8 +110,8 @@ pub fn clash_in(served: Copies) -> Clash? {
   }
 
   for path, _ in served {
-    for at, byte in path.bytes {
-      if byte == '/' and served.has(path[..at]) { return Clash { file: path[..at], below: path } }
+    for folder in paths.folders_above(path) {
+      if served.has(folder) { return Clash { file: folder, below: path } }
     }
   }
 

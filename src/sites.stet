@@ -5,6 +5,7 @@ import sha256 { Sha256 }
 import ./chain { Chain, Content, Hotel, Region, SiteFile }
 import ./hierarchy
 import ./listing { as_listed }
+import ./paths
 import ./permissions { Access, Mode, Need, Owners, Reliance }
 import ./problem { Problem }
 import ./votes { Version }
@@ -80,12 +81,6 @@ pub fn Way.into(self, folder: io.Folder, tree: Owners?) -> Way {
   @on_to(folder, folder.name, :entering, tree)
 }
 
-// Returns "" for a name at the top of its site.
-fn folder_above(path: Str) -> Str {
-  (folder, name) = path.cut_last('/')
-  if name is none { "" } else { folder }
-}
-
 // A link may lead somewhere else from another layer, and leaving it out would lose a path.
 pub fn refuse_special(folder: io.Folder, entry: io.Entry) {
   if entry.stat.kind is not :file | :folder {
@@ -106,7 +101,7 @@ pub fn each_file<E>(
   folders[""] = way.into(top, tree)
   for entry in entries {
     refuse_special(top, entry)
-    above = folders.get(folder_above(entry.name)) else panic("a folder comes before what's in it")
+    above = folders.get(paths.parent(entry.name)) else panic("a folder comes before what's in it")
     if entry.stat.kind is :folder {
       folders[entry.name] = above.into(as_listed(() => top.subfolder(entry.name)), tree)
     } else {
