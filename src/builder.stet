@@ -5,13 +5,14 @@ import io
 import sha256 { Sha256 }
 import system { EntryMetadata }
 import unix { FileInfo, Process, ProcessControl }
+import ./access_lists
 import ./chain { Chain, Content }
+import ./hashing
 import ./layers { Copy, Plan }
 import ./listing { as_listed }
 import ./paths
 import ./permissions { Owners }
 import ./problem { Problem }
-import ./sites
 
 const folder_mode = 0o755
 const marker_mode = 0o644
@@ -52,7 +53,7 @@ pub fn owners_at(out: Path) -> Owners {
 // The tree would inherit the list, which could let another group in or shut its own out.
 pub fn refuse_default_list(out: Path, above: Path) {
   // The handle from `open_parent` won't do, since its attributes can't be read.
-  has_list = sites.has_list(io.Folder.open_to_read(above), :default) catch e {
+  has_list = access_lists.has_list(io.Folder.open_to_read(above), :default) catch e {
     fail Problem { message: "can't check the folder above {out} for access lists: {e.unquoted()}" }
   }
 
@@ -104,7 +105,7 @@ fn Source.add_piece(edit self, edit bytes: List<u8>) -> Bool {
     return true
   }
 
-  if sites.content_of(@hash) != @expected { fail listing.changed(@file.name) }
+  if hashing.content_of(@hash) != @expected { fail listing.changed(@file.name) }
 
   false
 }

@@ -5,6 +5,7 @@ import ./hierarchy
 import ./models/people
 import ./permissions { Mode }
 import ./planner
+import ./sites
 
 with Fs, Disk, Disks, FileInfo, FileControl = FakeDisk.new(),
   Process, ProcessControl = FakeProcess.new()
@@ -16,7 +17,7 @@ fn build_page<E>(page: [u8], meanwhile: fn() fails E) {
   chain = sites.read(
     folder,
     hierarchy.parse("property,region\noslo,north\nbergen,north\n"),
-    owners_at("out"),
+    :build(owners_at("out")),
   )
   plan = planner.make_plan(chain)
   meanwhile()
@@ -51,7 +52,8 @@ test "a copy gets any mode that the plan gives it" {
   mode: Mode = each(0o000, 0o044, 0o400, 0o777)
   Fs.files["sites/oslo/key"] = [1]
   folder = io.Folder.open_to_read("sites")
-  var chain = sites.read(folder, hierarchy.parse("property,region\noslo,north\n"), owners_at("out"))
+  var chain =
+    sites.read(folder, hierarchy.parse("property,region\noslo,north\n"), :build(owners_at("out")))
   chain.regions[0].hotels[0].files["key"].mode = mode
   build(planner.make_plan(chain), chain, folder, "out")
   expect file_details.metadata("out/properties/oslo/files/key", false).map(it => it.mode & 0o7777)

@@ -4,6 +4,10 @@ import ./sheet
 
 pub data Region { name: Text, properties: List<Text> }
 
+pub fn hotels_in(listed: [Region]) -> Set<Text> {
+  Set.of(listed.flat_map(region => copy region.properties))
+}
+
 // Properties and regions both become folders of the new tree.
 fn is_folder_name(name: Str) -> Bool {
   not (name is "" | "." | "..") and name.chars.all(c => c != '/' and not c.is_unsafe_to_print())

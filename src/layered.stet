@@ -1,19 +1,15 @@
 // Reads the hotels' sites from a layered tree, which may have been edited by hand.
 import io
 import system
-import ./chain { Chain, Content }
+import ./chain { Chain, Content, SiteFile }
+import ./hashing
 import ./hierarchy
 import ./listing { as_listed }
 import ./old_tree { OldCopy, OldLayer, OldProperty, OldTree }
-import ./permissions { Owners }
 import ./problem { Problem }
 import ./rules
-import ./sites { Way }
 import ./votes { Version }
-
-fn hotels_in(listed: [hierarchy.Region]) -> Set<Text> {
-  Set.of(listed.flat_map(region => copy region.properties))
-}
+import ./ways { Purpose, Way }
 
 fn refuse_other_hotels(today: Set<Text>, listed: Set<Text>) {
   for (names, others, option) in [(today, listed, "--layered"), (listed, today, "--hotels")] {
@@ -46,7 +42,7 @@ fn refuse_others(folder: io.Folder, wanted: Set<Text>, complaint: Str) {
   for entry in folder.list() {
     is_wanted = wanted.has(entry.name)
     if not is_wanted and entry.name.starts_with(".") { continue }
-    sites.refuse_special(folder, entry)
+    listing.refuse_special(folder, entry)
     if not is_wanted or entry.stat.kind is not :folder {
       reason = if is_wanted { "isn't a folder" } else { complaint }
       fail Problem { message: "{folder.name_of(entry.name)} {reason}" }
@@ -61,14 +57,14 @@ const layer_folders: Set<Text> = Set.of(["files", "hidden"])
 type Found { copies: List<OldCopy> = [], ways: List<Way> = [] }
 
 // Opens no file. `way` leads to the folder that the layer is in.
-fn Found.list_layer(edit self, top: io.Folder, name: Str, way: Way, to_build: Owners?) -> OldLayer {
+fn Found.list_layer(edit self, top: io.Folder, name: Str, way: Way) -> OldLayer {
   folder = top.subfolder(name)
   refuse_others(folder, layer_folders, misplaced)
 
   // The copies and the markers are listed together, since a file may be moved between them.
   entries = listing.list(folder, path => path.starts_with("."))
   var layer = OldLayer { folder: name }
-  sites.each_file(folder, entries, way, to_build, (entry, above) => {
+  way.each_file(folder, entries, (entry, above) => {
     match entry.name.cut('/') {
       ("files", some(path)) => {
         layer.copies[path] = @copies.size
@@ -84,23 +80,23 @@ fn Found.list_layer(edit self, top: io.Folder, name: Str, way: Way, to_build: Ow
 }
 
 // Returns the tree with none of its copies read yet, and the way to each one's folder.
-fn list_tree(top: io.Folder, today: [hierarchy.Region], to_build: Owners?) -> (OldTree, List<Way>) {
+fn list_tree(top: io.Folder, today: [hierarchy.Region], purpose: Purpose) -> (OldTree, List<Way>) {
   refuse_missing_layers(top, today)
   refuse_others(top, top_folders, misplaced)
   regions_folder = top.subfolder("regions")
   properties_folder = top.subfolder("properties")
   refuse_others(regions_folder, Set.of(today.map(region => copy region.name)), unlisted)
-  refuse_others(properties_folder, hotels_in(today), unlisted)
+  refuse_others(properties_folder, hierarchy.hotels_in(today), unlisted)
 
-  into_top = Way {}.into(top, to_build)
-  into_regions = into_top.into(regions_folder, to_build)
-  into_properties = into_top.into(properties_folder, to_build)
+  into_top = ways.into_sites(top, purpose)
+  into_regions = into_top.into(regions_folder)
+  into_properties = into_top.into(properties_folder)
   var found = Found {}, regions = Map<Text, OldLayer>(), properties = Map<Text, OldProperty>()
-  chain = found.list_layer(top, "chain", into_top, to_build)
+  chain = found.list_layer(top, "chain", into_top)
   for region in today {
-    regions[region.name] = found.list_layer(top, "regions/{region.name}", into_regions, to_build)
+    regions[region.name] = found.list_layer(top, "regions/{region.name}", into_regions)
     for name in region.properties {
-      layer = found.list_layer(top, "properties/{name}", into_properties, to_build)
+      layer = found.list_layer(top, "properties/{name}", into_properties)
       properties[name] = OldProperty { region: region.name, layer }
     }
   }
@@ -114,7 +110,6 @@ fn read_served(
   top: io.Folder,
   edit tree: OldTree,
   ways: [Way],
-  to_build: Owners?,
   edit versions: Map<Content, Version>,
 ) {
   inherited = tree.inherited()
@@ -129,8 +124,7 @@ fn read_served(
     for _, id in served {
       edit stored = tree.copies[id]
       if stored.file is none {
-        stored.file =
-          sites.read_file(as_listed(() => top.open(stored.name)), ways[id], to_build, edit versions)
+        stored.file = ways[id].read_file(as_listed(() => top.open(stored.name)), edit versions)
       }
     }
   }
@@ -153,24 +147,24 @@ fn read_unserved(top: io.Folder, edit tree: OldTree, edit versions: Map<Content,
       continue
     }
 
-    stored.file = sites.read_file(file, Way {}, none, edit versions)
+    // Only its bytes count. It's never copied, so its permissions can't stand in a build's way.
+    stored.file = SiteFile { version: hashing.version_of(file, edit versions) }
   }
 }
 
 // `today` is the list that the server uses with the tree, and `listed` is the new tree's.
-// `to_build` has the owners of the tree that will be built, if one will.
 pub fn read(
   top: io.Folder,
   today: [hierarchy.Region],
   listed: [hierarchy.Region],
-  to_build: Owners?,
+  purpose: Purpose,
 ) -> Chain {
   claim if succeeds { result.layered is not none and rules.has_old_sites(result) }
 
-  refuse_other_hotels(hotels_in(today), hotels_in(listed))
-  var (tree, ways) = list_tree(top, today, to_build)
+  refuse_other_hotels(hierarchy.hotels_in(today), hierarchy.hotels_in(listed))
+  var (tree, ways) = list_tree(top, today, purpose)
   var versions = Map<Content, Version>()
-  read_served(top, edit tree, ways, to_build, edit versions)
+  read_served(top, edit tree, ways, edit versions)
   read_unserved(top, edit tree, edit versions)
   regions = tree.sites(listed)
   Chain { regions, contents: versions.keys(), layered: tree }

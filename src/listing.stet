@@ -9,6 +9,13 @@ pub fn as_listed<T: Owned>(open: fn() -> T fails io.Error) -> T {
   open() catch io.Error { reason: :missing, path, .. } { fail changed(path) }
 }
 
+// A link may lead somewhere else from another layer, and leaving it out would lose a path.
+pub fn refuse_special(folder: io.Folder, entry: io.Entry) {
+  if entry.stat.kind is not :file | :folder {
+    fail Problem { message: "{folder.name_of(entry.name)} is a link or a special file" }
+  }
+}
+
 // Returns the paths that are now in `top`, and in the folders among `entries`.
 fn paths_now(top: io.Folder, entries: [io.Entry]) -> List<Text> {
   var paths = top.list_names()

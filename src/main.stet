@@ -15,6 +15,7 @@ import ./preview
 import ./problem { Problem }
 import ./rules
 import ./sites
+import ./ways { Purpose }
 
 // Splits hotels' copied sites into chain, region and property layers. SITES has a folder for each
 // property, or with --layered, is a layered tree.
@@ -49,15 +50,20 @@ fn read_chain(options: Options, sites_folder: io.Folder) -> Chain {
   }
 
   listed = with_text_of(options.hotels, text => hierarchy.parse(text))
-  tree = options.out.map(out => builder.owners_at(out.path()))
+  purpose: Purpose = if options.out is some(out) {
+    :build(builder.owners_at(out.path()))
+  } else {
+    :preview
+  }
+
   if options.out is some(out) {
     builder.refuse_default_list(out.path(), "{out.setting().parent_folder()}")
   }
 
   var chain = if options.layered is some(file) {
-    layered.read(sites_folder, with_text_of(file, text => hierarchy.parse(text)), listed, tree)
+    layered.read(sites_folder, with_text_of(file, text => hierarchy.parse(text)), listed, purpose)
   } else {
-    sites.read(sites_folder, listed, tree)
+    sites.read(sites_folder, listed, purpose)
   }
 
   if options.marks is some(file) {

@@ -20,42 +20,46 @@ pub table Need | group_bit: Mode | others_bit: Mode {
 pub type Reliance = owner | group | access_list
 
 // Returns what people rely on to meet the need, if a tree with these owners won't have it.
-pub fn Access.missing_from(self, tree: Owners, need: Need) -> Reliance? {
+pub fn Access.missing_from(self, new_owners: Owners, need: Need) -> Reliance? {
   // What's open to the others is never refused.
   claim if @mode & need.others_bit != 0 { result is none }
 
   // What's open to just its group has to be the tree's group's, and have no access list.
   claim if @mode & (need.group_bit | need.others_bit) == need.group_bit {
-    (result is none) == (@owners.group == tree.group and not @has_list)
+    (result is none) == (@owners.group == new_owners.group and not @has_list)
   }
 
   // What's open to neither has to be the tree's owner's.
   claim if @mode & (need.group_bit | need.others_bit) == 0 {
-    (result is none) == (@owners.user == tree.user)
+    (result is none) == (@owners.user == new_owners.user)
   }
 
   if @mode & need.others_bit != 0 { return none }
   if @mode & need.group_bit == 0 {
-    return if @owners.user == tree.user { none } else { :owner }
+    return if @owners.user == new_owners.user { none } else { :owner }
   }
 
-  if @has_list { :access_list } else if @owners.group == tree.group { none } else { :group }
+  if @has_list { :access_list } else if @owners.group == new_owners.group { none } else { :group }
 }
 
 // Returns the mode that stands for this one in a tree with these owners.
-pub fn Access.mode_in(self, tree: Owners) -> Mode {
+pub fn Access.mode_in(self, new_owners: Owners) -> Mode {
   claim result & 0o307 == @mode & 0o307
 
   // What was another group's gives the tree's group exactly what it gave the others.
   claim (result >> 3) & 0o7
-    == (if @owners.group == tree.group and not @has_list { @mode >> 3 } else { @mode }) & 0o7
+    == (if @owners.group == new_owners.group and not @has_list { @mode >> 3 } else { @mode }) & 0o7
 
   // Whoever builds may have read it through its group or as one of the others, and now owns it.
-  claim result & 0o400 == if [root, @owners.user].has(tree.user) { @mode & 0o400 } else { 0o400 }
+  claim result & 0o400
+    == if [root, @owners.user].has(new_owners.user) { @mode & 0o400 } else { 0o400 }
 
   var mode = @mode
-  if @owners.group != tree.group or @has_list { mode = (mode & 0o707) | ((mode & 0o007) << 3) }
-  if @owners.user != tree.user and tree.user != root { mode |= 0o400 }
+  if @owners.group != new_owners.group or @has_list {
+    mode = (mode & 0o707) | ((mode & 0o007) << 3)
+  }
+
+  if @owners.user != new_owners.user and new_owners.user != root { mode |= 0o400 }
   mode
 }
 
@@ -111,25 +115,25 @@ pub spec fn Person.can_read(self, mode: Mode) -> Bool {
 
 // Unless it's refused, whoever could read a file or enter a folder, other than as its owner, still
 // can. An access list may have given anyone the group's bits.
-pub proof fn nobody_is_locked_out(person: Person, access: Access, tree: Owners, need: Need) {
-  require access.missing_from(tree, need) is none
+pub proof fn nobody_is_locked_out(person: Person, access: Access, new_owners: Owners, need: Need) {
+  require access.missing_from(new_owners, need) is none
   require person.user != access.owners.user
 
   // Root needs no permission, and the tree's owner can enter all of its folders.
-  require person.user != root and (person.user != tree.user or need is :reading)
+  require person.user != root and (person.user != new_owners.user or need is :reading)
 
   claim if person.rights(access.mode, access.owners) & need.others_bit != 0
       or (access.has_list and access.mode & (need.group_bit | need.others_bit) != 0) {
-    person.rights(access.mode_in(tree), tree) & need.others_bit != 0
+    person.rights(access.mode_in(new_owners), new_owners) & need.others_bit != 0
   }
 }
 
 // Being in just the tree's group gives no more than it did, or with an access list, no more than
 // being in none.
-pub proof fn the_group_gains_nothing(person: Person, access: Access, tree: Owners) {
-  require person.groups == [tree.group]
-  require person.user != access.owners.user and person.user != tree.user
+pub proof fn the_group_gains_nothing(person: Person, access: Access, new_owners: Owners) {
+  require person.groups == [new_owners.group]
+  require person.user != access.owners.user and person.user != new_owners.user
 
-  claim person.rights(access.mode_in(tree), tree)
+  claim person.rights(access.mode_in(new_owners), new_owners)
     == if access.has_list { access.mode & 0o7 } else { person.rights(access.mode, access.owners) }
 }

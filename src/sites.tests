@@ -1,9 +1,15 @@
+import file_details
 import system { FakeDisk }
+import ./permissions { Mode, Owners }
 
 with Fs, Disk, FileInfo, FileControl = FakeDisk.new()
 
-fn read_oslo(tree: Owners = Owners { user: 0, group: 0 }) -> Chain {
-  read(io.Folder.open_to_read("sites"), hierarchy.parse("property,region\noslo,north\n"), tree)
+fn read_oslo(new_owners: Owners = Owners { user: 0, group: 0 }) -> Chain {
+  read(
+    io.Folder.open_to_read("sites"),
+    hierarchy.parse("property,region\noslo,north\n"),
+    :build(new_owners),
+  )
 }
 
 // Returns the modes that are read for three files that are 644, after one folder's has been set.
