@@ -4,15 +4,12 @@ import file_trees
 import io
 import sha256 { Sha256 }
 import system { EntryMetadata }
-import unix { FileInfo, Process, ProcessControl }
-import ./access_lists
+import unix { ProcessControl }
 import ./chain { Chain, Content }
 import ./hashing
 import ./layers { Copy, Plan }
 import ./listing { as_listed }
 import ./paths
-import ./permissions { Owners }
-import ./problem { Problem }
 
 const folder_mode = 0o755
 const marker_mode = 0o644
@@ -27,39 +24,6 @@ const tree_options = system.TreeOptions {
   allow_control_chars: true,
   mode: 0o644,  // This keeps the folders to 755, even if a default access list allows more.
   allow_executable: true,
-}
-
-pub fn check_destination(out: Path, sites_folder: Path) {
-  if io.is_within(out, sites_folder) {
-    fail Problem { message: "{out} is inside {sites_folder}, which is never changed" }
-  }
-
-  if io.exists(out) { fail Problem { message: "{out} already exists" } }
-}
-
-const set_group_id = 0o2000
-
-// Returns the owner and the group that everything in a tree at `out` will get.
-pub fn owners_at(out: Path) -> Owners {
-  above = match FileInfo.open_parent(out, :read) {
-    :ok(folder) => file_details.metadata_of(folder)
-    :failed(reason) => fail io.error(out, reason)
-  }
-
-  group = if above.mode & set_group_id != 0 { above.group } else { Process.group() }
-  Owners { user: Process.user(), group }
-}
-
-// The tree would inherit the list, which could let another group in or shut its own out.
-pub fn refuse_default_list(out: Path, above: Path) {
-  // The handle from `open_parent` won't do, since its attributes can't be read.
-  has_list = access_lists.has_list(io.Folder.open_to_read(above), :default) catch e {
-    fail Problem { message: "can't check the folder above {out} for access lists: {e.unquoted()}" }
-  }
-
-  if has_list {
-    fail Problem { message: "the folder above {out} has a default access list, so build elsewhere" }
-  }
 }
 
 // One thing to create, by its name in the new tree.

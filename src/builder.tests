@@ -1,10 +1,12 @@
 import file_details
 import system { Disks, FakeDisk }
 import unix { FakeProcess }
+import ./destination
 import ./hierarchy
 import ./models/people
 import ./permissions { Mode }
 import ./planner
+import ./problem { Problem }
 import ./sites
 
 with Fs, Disk, Disks, FileInfo, FileControl = FakeDisk.new(),
@@ -17,7 +19,7 @@ fn build_page<E>(page: [u8], meanwhile: fn() fails E) {
   chain = sites.read(
     folder,
     hierarchy.parse("property,region\noslo,north\nbergen,north\n"),
-    :build(owners_at("out")),
+    :build(destination.owners_at("out")),
   )
   plan = planner.make_plan(chain)
   meanwhile()
@@ -52,8 +54,11 @@ test "a copy gets any mode that the plan gives it" {
   mode: Mode = each(0o000, 0o044, 0o400, 0o777)
   Fs.files["sites/oslo/key"] = [1]
   folder = io.Folder.open_to_read("sites")
-  var chain =
-    sites.read(folder, hierarchy.parse("property,region\noslo,north\n"), :build(owners_at("out")))
+  var chain = sites.read(
+    folder,
+    hierarchy.parse("property,region\noslo,north\n"),
+    :build(destination.owners_at("out")),
+  )
   chain.regions[0].hotels[0].files["key"].mode = mode
   build(planner.make_plan(chain), chain, folder, "out")
   expect file_details.metadata("out/properties/oslo/files/key", false).map(it => it.mode & 0o7777)
@@ -74,10 +79,4 @@ test "a private folder that has taken the tree's place isn't opened up" {
   file_details.make_symlink("private", "out")
   expect open_up("out", []) fails Problem { message: "out changed during the run" }
   expect file_details.metadata("private", false)?.mode == 0o700
-}
-
-test "a folder that can be written but not read is refused, since it may have a default list" {
-  io.make_folders("drop")
-  file_details.chmod("drop", 0o333)
-  expect refuse_default_list("drop/out", "drop") fails Problem { .. }
 }

@@ -7,6 +7,7 @@ import io
 import system
 import ./builder
 import ./chain { Chain }
+import ./destination
 import ./hierarchy
 import ./layered
 import ./marks
@@ -44,24 +45,23 @@ fn with_text_of<T: Owned, E: Shown>(file: cli.File, use_text: fn(Str) -> T fails
   use_text(text) catch e { fail Problem { message: "{file.path()}: {e}" } }
 }
 
-fn read_chain(options: Options, sites_folder: io.Folder) -> Chain {
+fn read_hotels(file: cli.File) -> List<hierarchy.Region> {
+  with_text_of(file, text => hierarchy.parse(text))
+}
+
+// Reads the listed hotels' sites, and marks their files.
+fn read_chain(
+  options: Options,
+  sites_folder: io.Folder,
+  listed: [hierarchy.Region],
+  purpose: Purpose,
+) -> Chain {
   claim if succeeds {
     (result.layered is none) == (options.layered is none) and rules.has_old_sites(result)
   }
 
-  listed = with_text_of(options.hotels, text => hierarchy.parse(text))
-  purpose: Purpose = if options.out is some(out) {
-    :build(builder.owners_at(out.path()))
-  } else {
-    :preview
-  }
-
-  if options.out is some(out) {
-    builder.refuse_default_list(out.path(), "{out.setting().parent_folder()}")
-  }
-
   var chain = if options.layered is some(file) {
-    layered.read(sites_folder, with_text_of(file, text => hierarchy.parse(text)), listed, purpose)
+    layered.read(sites_folder, read_hotels(file), listed, purpose)
   } else {
     sites.read(sites_folder, listed, purpose)
   }
@@ -80,7 +80,7 @@ fn run(options: Options) {
   // The plan that's built is the planner's, for the chain that was read, and its preview has been
   // printed.
   claim before builder.build(built, used, _, _) {
-    (any read_chain(_, _) returned found { identical(found, used) })
+    (any read_chain(_, _, _, _) returned found { identical(found, used) })
       and (any planner.make_plan(planned) returned made {
         identical(planned, used) and identical(made, built)
       })
@@ -98,9 +98,17 @@ fn run(options: Options) {
   claim if succeeds and options.out is not none { builder.build returned _ }
   claim never uses files except [files.read, builder.build]
 
+  // Of several mistakes, the first that's met here is the one that's named.
   sites_folder = io.Folder.open_to_read(options.sites.path())
-  if options.out is some(out) { builder.check_destination(out.path(), options.sites.path()) }
-  chain = read_chain(options, sites_folder)
+  if options.out is some(out) { destination.check_name(out.path(), options.sites.path()) }
+  listed = read_hotels(options.hotels)
+  purpose: Purpose = if options.out is some(out) {
+    :build(destination.check_folder_above(out.path(), "{out.setting().parent_folder()}"))
+  } else {
+    :preview
+  }
+
+  chain = read_chain(options, sites_folder, listed, purpose)
   plan = planner.make_plan(chain)
   io.write_stdout(preview.render(plan, chain))
   if options.out is some(out) {
