@@ -8,6 +8,7 @@ import unix { ProcessControl }
 import ./chain { Chain, Content }
 import ./hashing
 import ./layers { Copy, Plan }
+import ./layout
 import ./listing { as_listed }
 import ./paths
 
@@ -35,7 +36,7 @@ fn jobs_for(plan: Plan) -> List<Job> {
   plan.each_layer(layer => {
     add_folders(edit jobs, edit folders, "{layer.folder}/")
     for path, item in layer.items {
-      name = "{layer.folder}/{item.location(path)}"
+      name = layout.whole_name(layer.folder, item.part(), path)
       add_folders(edit jobs, edit folders, name)
       jobs.push(match item {
         :marker => :marker(name)
@@ -83,7 +84,7 @@ fn open_up(out: Path, jobs: [Job]) {
 
   // Whoever can write beside the tree may have put a private folder, or a link to one, in its
   // place.
-  if top.list_names() != ["chain", "properties", "regions"] { fail listing.changed("{out}") }
+  if top.list_names() != layout.top_folders { fail listing.changed("{out}") }
 
   folders = jobs.filter_map(job => if job is :folder(name) { copy name } else { none })
   for name in folders {

@@ -1,6 +1,7 @@
 // Compares the tree that's in use with the one that's planned.
 import ./chain { Region }
-import ./layers { Item, Plan }
+import ./layers { Plan }
+import ./layout
 import ./old_tree { OldTree }
 import ./votes { Version }
 
@@ -49,7 +50,7 @@ pub fn old_entries(tree: OldTree) -> Entries {
 
   tree.each_layer(layer => {
     for path in layer.markers {
-      entries["{layer.folder}/{Item.marker.location(path)}"] = :marker
+      entries[layout.whole_name(layer.folder, :markers, path)] = :marker
     }
   })
 
@@ -60,7 +61,7 @@ pub fn new_entries(plan: Plan) -> Entries {
   var entries = Entries()
   plan.each_layer(layer => {
     for path, item in layer.items {
-      entries["{layer.folder}/{item.location(path)}"] = if item is :file(file) {
+      entries[layout.whole_name(layer.folder, item.part(), path)] = if item is :file(file) {
         :file(path, file.version)
       } else {
         :marker

@@ -4,6 +4,7 @@ import system
 import ./chain { Chain, Content, SiteFile }
 import ./hashing
 import ./hierarchy
+import ./layout { Part }
 import ./listing { as_listed }
 import ./old_tree { OldCopy, OldLayer, OldProperty, OldTree }
 import ./problem { Problem }
@@ -20,10 +21,10 @@ fn refuse_other_hotels(today: Set<Text>, listed: Set<Text>) {
 }
 
 fn refuse_missing_layers(top: io.Folder, today: [hierarchy.Region]) {
-  var folders: List<Text> = ["chain"]
+  var folders: List<Text> = [layout.chain]
   for region in today {
-    folders.push("regions/{region.name}")
-    for name in region.properties { folders.push("properties/{name}") }
+    folders.push(layout.region_folder(region.name))
+    for name in region.properties { folders.push(layout.property_folder(name)) }
   }
 
   for folder in folders {
@@ -50,8 +51,7 @@ fn refuse_others(folder: io.Folder, wanted: Set<Text>, complaint: Str) {
   }
 }
 
-const top_folders: Set<Text> = Set.of(["chain", "regions", "properties"])
-const layer_folders: Set<Text> = Set.of(["files", "hidden"])
+const layer_folders: Set<Text> = Set.of(Part.all.map(part => "{part.folder}"))
 
 // The copies that have been found, and the way to the folder that each is in.
 type Found { copies: List<OldCopy> = [], ways: List<Way> = [] }
@@ -65,14 +65,20 @@ fn Found.list_layer(edit self, top: io.Folder, name: Str, way: Way) -> OldLayer 
   entries = listing.list(folder, path => path.starts_with("."))
   var layer = OldLayer { folder: name }
   way.each_file(folder, entries, (entry, above) => {
-    match entry.name.cut('/') {
-      ("files", some(path)) => {
+    (part, path) =
+      layout.split_location(entry.name) else fail listing.changed(folder.name_of(entry.name))
+    match part {
+      :copies => {
         layer.copies[path] = @copies.size
-        @copies.push(OldCopy { name: "{name}/files/{path}", path, size: entry.stat.size })
+        @copies.push(OldCopy {
+          name: layout.whole_name(name, part, path),
+          path,
+          size: entry.stat.size,
+        })
+
         @ways.push(above)
       }
-      ("hidden", some(path)) => layer.markers.add(path)
-      else => fail listing.changed(folder.name_of(entry.name))
+      :markers => layer.markers.add(path)
     }
   })
 
@@ -82,9 +88,9 @@ fn Found.list_layer(edit self, top: io.Folder, name: Str, way: Way) -> OldLayer 
 // Returns the tree with none of its copies read yet, and the way to each one's folder.
 fn list_tree(top: io.Folder, today: [hierarchy.Region], purpose: Purpose) -> (OldTree, List<Way>) {
   refuse_missing_layers(top, today)
-  refuse_others(top, top_folders, misplaced)
-  regions_folder = top.subfolder("regions")
-  properties_folder = top.subfolder("properties")
+  refuse_others(top, Set.of(layout.top_folders), misplaced)
+  regions_folder = top.subfolder(layout.regions)
+  properties_folder = top.subfolder(layout.properties)
   refuse_others(regions_folder, Set.of(today.map(region => copy region.name)), unlisted)
   refuse_others(properties_folder, hierarchy.hotels_in(today), unlisted)
 
@@ -92,11 +98,11 @@ fn list_tree(top: io.Folder, today: [hierarchy.Region], purpose: Purpose) -> (Ol
   into_regions = into_top.into(regions_folder)
   into_properties = into_top.into(properties_folder)
   var found = Found {}, regions = Map<Text, OldLayer>(), properties = Map<Text, OldProperty>()
-  chain = found.list_layer(top, "chain", into_top)
+  chain = found.list_layer(top, layout.chain, into_top)
   for region in today {
-    regions[region.name] = found.list_layer(top, "regions/{region.name}", into_regions)
+    regions[region.name] = found.list_layer(top, layout.region_folder(region.name), into_regions)
     for name in region.properties {
-      layer = found.list_layer(top, "properties/{name}", into_properties)
+      layer = found.list_layer(top, layout.property_folder(name), into_properties)
       properties[name] = OldProperty { region: region.name, layer }
     }
   }

@@ -1,4 +1,5 @@
 // The new tree: a layer for the chain, for each region and for each property.
+import ./layout { Part }
 import ./permissions { Mode }
 import ./votes { Version }
 
@@ -6,12 +7,10 @@ import ./votes { Version }
 pub data Copy { version: Version, source: Text, mode: Mode }
 pub type Item = marker | file(Copy)
 
-// Where the item goes inside its layer's folder. Markers are kept apart from copies, so that no
-// name of a hotel's file can be taken for one.
-pub fn Item.location(self, path: Str) -> Text {
+pub fn Item.part(self) -> Part {
   match self {
-    :marker => "hidden/{path}"
-    :file(_) => "files/{path}"
+    :marker => :markers
+    :file(_) => :copies
   }
 }
 

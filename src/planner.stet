@@ -2,6 +2,7 @@
 import ./audit
 import ./chain { Chain, Hotel, Region, SiteFile }
 import ./layers { Copy, Item, Layer, Plan, RegionLayers }
+import ./layout
 import ./permissions
 import ./placement { Entry, Holding, Placement, RegionPlacement }
 import ./rules
@@ -56,11 +57,11 @@ fn empty_plan(chain: Chain) -> Plan {
   claim every path: Text { is_blank(result, path) }
 
   regions = chain.regions.map(region => RegionLayers {
-    shared: Layer { folder: "regions/{region.name}" },
-    properties: region.hotels.map(hotel => Layer { folder: "properties/{hotel.name}" }),
+    shared: Layer { folder: layout.region_folder(region.name) },
+    properties: region.hotels.map(hotel => Layer { folder: layout.property_folder(hotel.name) }),
   })
 
-  Plan { chain: Layer { folder: "chain" }, regions }
+  Plan { chain: Layer { folder: layout.chain }, regions }
 }
 
 fn holdings_for(chain: Chain, holders: [Holder]) -> List<List<Holding>> {

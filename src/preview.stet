@@ -22,7 +22,7 @@ fn add_tree(edit out: Text, plan: Plan, chain: Chain) {
           "  ({chain.contents[file.version].size.with_noun("byte", "bytes")}, from {file.source})"
       }
 
-      add_line(edit out, "    {item.location(path)}{details}")
+      add_line(edit out, "    {item.part().location(path)}{details}")
     }
   })
 }
