@@ -29,3 +29,9 @@ pub fn Plan.each_layer<E>(self, visit: fn(Layer) fails E) {
     for property in region.properties { visit(property) }
   }
 }
+
+// Visits the chain's layer, and then each region's.
+pub fn Plan.each_shared_layer<E>(self, visit: fn(Layer) fails E) {
+  visit(@chain)
+  for region in @regions { visit(region.shared) }
+}

@@ -3,10 +3,9 @@ import printf
 import system
 import ./chain { Chain }
 import ./changes
-import ./layers { Item, Layer, Plan }
+import ./exceptions
+import ./layers { Plan }
 import ./old_tree { OldTree }
-import ./privacy { Exposure, SharedCopy }
-import ./votes { Version }
 
 // A file's name may hold line breaks or terminal escapes.
 fn add_line(edit out: Text, line: Str) { out.add("{printf.replace_control_chars(line)}\n") }
@@ -27,86 +26,8 @@ fn add_tree(edit out: Text, plan: Plan, chain: Chain) {
   })
 }
 
-// Says how an item departs from the layer that it would inherit from, if that has a copy.
-fn departure(item: Item, path: Str, above: Layer) -> Text? {
-  if above.items.get(path) is not some(:file(_)) { return none }
-  match item {
-    :marker => "hides the copy in {above.folder}"
-    :file(_) => "replaces the copy in {above.folder}"
-  }
-}
-
-fn shared_versions(plan: Plan) -> Set<Version> {
-  var versions = Set<Version>()
-  for _, item in plan.chain.items {
-    if item is :file(file) { versions.add(file.version) }
-  }
-
-  for region in plan.regions {
-    for _, item in region.shared.items {
-      if item is :file(file) { versions.add(file.version) }
-    }
-  }
-
-  versions
-}
-
-// Someone who marks a secret would want to know that its bytes are shared all the same.
-fn marked_note(is_shared: Bool) -> Str {
-  if is_shared {
-    "keeps its marked file, but unmarked files with the same bytes are shared"
-  } else {
-    "keeps its marked file"
-  }
-}
-
-// Adds a line for each of the shared layer's copies that's less private than some hotel's file.
-fn add_less_private(
-  edit found: Map<Text, List<Text>>,
-  layer: Layer,
-  exposures: Map<SharedCopy, Exposure>,
-) {
-  for path, _ in layer.items {
-    exposure = exposures.get(SharedCopy { folder: layer.folder, path }) else continue
-    hotels = "{exposure.count.with_noun("hotel", "hotels")} (first: {exposure.first})"
-    found.get_or_insert(path, []).push("{layer.folder} is less private than the file in {hotels}")
-  }
-}
-
-// Returns a line for each exception, grouped by path.
-fn exceptions(plan: Plan, chain: Chain) -> Map<Text, List<Text>> {
-  shared = shared_versions(plan)
-  exposures = privacy.exposures(plan, chain)
-  var found = Map<Text, List<Text>>()
-  add_less_private(edit found, plan.chain, exposures)
-  for at, region in plan.regions {
-    for path, item in region.shared.items {
-      note = departure(item, path, plan.chain) else continue
-      found.get_or_insert(path, []).push("{region.shared.folder} {note}")
-    }
-
-    add_less_private(edit found, region.shared, exposures)
-    for position, property in region.properties {
-      site = chain.regions[at].hotels[position].files
-      for path, item in property.items {
-        note: Text = if site.get(path) is some(file) and file.is_marked {
-          marked_note(shared.has(file.version))
-        } else if region.shared.items.has(path) {
-          departure(item, path, region.shared) else continue
-        } else {
-          departure(item, path, plan.chain) else continue
-        }
-
-        found.get_or_insert(path, []).push("{property.folder} {note}")
-      }
-    }
-  }
-
-  found
-}
-
 fn add_exceptions(edit out: Text, plan: Plan, chain: Chain) {
-  found = exceptions(plan, chain)
+  found = exceptions.by_path(plan, chain)
   add_line(edit out, if found.is_empty() { "No exceptions" } else { "Exceptions" })
   for path in found.keys().sorted() {
     add_line(edit out, "  {path}")
