@@ -12,8 +12,18 @@ import ./layout
 import ./listing { as_listed }
 import ./paths
 
-const folder_mode = 0o755
 const marker_mode = 0o644
+
+// Every folder is 755, but it can't just be given that mode. The library would chmod it, which
+// drops the set-group-ID bit unless whoever builds is in its group. So it's made with the right
+// mode:
+// - The library takes `base_mode`, and lets whoever may read a folder enter it. So it asks for 755,
+//   and no default access list can allow more.
+// - `umask` replaces the user's own, which could take some of that away.
+// - Only a default access list can still close a folder, and `open_up` mends that afterwards.
+const folder_mode = 0o755
+const base_mode = folder_mode & 0o666
+const umask = 0o777 - folder_mode
 
 // The library's limits are meant for archives from strangers, and a chain's size is up to its
 // owner.
@@ -23,39 +33,38 @@ const tree_options = system.TreeOptions {
   max_name_bytes: Size.largest(),
   max_depth: Size.largest(),
   allow_control_chars: true,
-  mode: 0o644,  // This keeps the folders to 755, even if a default access list allows more.
+  mode: base_mode,
   allow_executable: true,
 }
 
 // One thing to create, by its name in the new tree.
 type Job = folder(Text) | marker(Text) | file(name: Text, path: Text, Copy)
 
-// Lists each folder once, before what's in it. Even an empty layer gets its folder.
-fn jobs_for(plan: Plan) -> List<Job> {
-  var jobs = List<Job>(), folders = Set<Text>()
+// `jobs` has each of the `folders` once, before what's in it.
+data Work { jobs: List<Job> = [], folders: Set<Text> = Set() }
+
+fn Work.add_folders_above(edit self, name: Str) {
+  for folder in paths.folders_above(name) {
+    if @folders.add(folder) { @jobs.push(:folder(folder)) }
+  }
+}
+
+// Even an empty layer gets its folder.
+fn work_for(plan: Plan) -> Work {
+  var work = Work {}
   plan.each_layer(layer => {
-    add_folders(edit jobs, edit folders, "{layer.folder}/")
+    work.add_folders_above("{layer.folder}/")
     for path, item in layer.items {
       name = layout.whole_name(layer.folder, item.part(), path)
-      add_folders(edit jobs, edit folders, name)
-      jobs.push(match item {
+      work.add_folders_above(name)
+      work.jobs.push(match item {
         :marker => :marker(name)
         :file(file) => :file(name, path, file)
       })
     }
   })
 
-  jobs
-}
-
-// Adds the folders above `name` that aren't among `folders` yet.
-fn add_folders(edit jobs: List<Job>, edit folders: Set<Text>, name: Str) {
-  for folder in paths.folders_above(name) {
-    if not folders.has(folder) {
-      folders.add(folder)
-      jobs.push(:folder(folder))
-    }
-  }
+  work
 }
 
 // A file that's being copied.
@@ -77,7 +86,7 @@ fn Source.add_piece(edit self, edit bytes: List<u8>) -> Bool {
 
 // An inherited list that wasn't refused, such as one that was added during the run, overrides the
 // umask, and may have closed the top folder, and so all the others.
-fn open_up(out: Path, jobs: [Job]) {
+fn open_up(out: Path, folders: Set<Text>) {
   top = io.Folder.open_to_edit(out)
   mode = file_details.metadata_of(top).mode
   if mode & folder_mode == folder_mode { return }
@@ -86,12 +95,11 @@ fn open_up(out: Path, jobs: [Job]) {
   // place.
   if top.list_names() != layout.top_folders { fail listing.changed("{out}") }
 
-  folders = jobs.filter_map(job => if job is :folder(name) { copy name } else { none })
   for name in folders {
     file_details.set_metadata(top, name, mode: mode | folder_mode)
   }
 
-  top.sync_all(folders)
+  top.sync_all(folders.keys())
   file_details.set_metadata(top, mode: mode | folder_mode)
   top.sync()
 }
@@ -99,10 +107,8 @@ fn open_up(out: Path, jobs: [Job]) {
 // The folder `out` appears whole or not at all. The simpler `save_tree_with` won't do, since it
 // can't give a file an exact mode.
 pub fn build(plan: Plan, chain: Chain, sites_folder: io.Folder, out: Path) {
-  // Folders get their mode from the umask. If they were given one, the library would chmod them,
-  // which drops the set-group-ID bit unless whoever builds is in their group.
-  _ = ProcessControl.umask(0o777 - folder_mode)
-  jobs = jobs_for(plan)
+  _ = ProcessControl.umask(umask)
+  Work { jobs, folders } = work_for(plan)
   var done = 0, copying: Source? = none
   keep = file_trees.Preserve { times: false, modes: true }
   _ = file_trees.save_tree_preserving(out, tree_options, keep, none, (_, edit bytes) => {
@@ -127,5 +133,5 @@ pub fn build(plan: Plan, chain: Chain, sites_folder: io.Folder, out: Path) {
     }
   })
 
-  open_up(out, jobs)
+  open_up(out, folders)
 }

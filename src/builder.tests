@@ -69,7 +69,7 @@ test "a tree whose folders came out closed is opened up" {
   build_page("Welcome", () => {})
   folders = people.entries("out").filter(entry => entry.is_folder)
   for folder in folders { file_details.chmod(folder.path, 0o2750) }
-  open_up("out", folders[1..].map(folder => Job.folder(folder.name.trim_prefix("out/"))))
+  open_up("out", Set.of(folders[1..].map(folder => "{folder.name.trim_prefix("out/")}")))
   for folder in folders { expect people.label_of(folder.path).mode == 0o2755 }
 }
 
@@ -77,6 +77,6 @@ test "a private folder that has taken the tree's place isn't opened up" {
   Fs.files["private/key"] = [1]
   file_details.chmod("private", 0o700)
   file_details.make_symlink("private", "out")
-  expect open_up("out", []) fails Problem { message: "out changed during the run" }
+  expect open_up("out", Set()) fails Problem { message: "out changed during the run" }
   expect file_details.metadata("private", false)?.mode == 0o700
 }
