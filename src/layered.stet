@@ -1,6 +1,5 @@
 // Reads the hotels' sites from a layered tree, which may have been edited by hand.
 import io
-import system
 import ./chain { Chain, Content, SiteFile }
 import ./hashing
 import ./hierarchy
@@ -147,9 +146,8 @@ fn read_unserved(top: io.Folder, edit tree: OldTree, edit versions: Map<Content,
   for edit stored in tree.copies {
     if stored.file is not none or not served.has((stored.path, stored.size)) { continue }
     file = as_listed(() => top.open(stored.name)) catch io.Error { reason: :denied, .. } {
-      message =
-        "can't read {top.name_of(stored.name)}, which nobody is served, so it counts as dropped"
-      Log.line("hoist: {system.unquoted_line(message)}")
+      name = top.name_of(stored.name)
+      problem.warn("can't read {name}, which nobody is served, so it counts as dropped")
       continue
     }
 

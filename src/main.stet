@@ -4,7 +4,6 @@
 import cli
 import error
 import io
-import system
 import ./builder
 import ./chain { Chain }
 import ./destination
@@ -114,8 +113,7 @@ fn run(options: Options) {
   if options.out is some(out) {
     builder.build(plan, chain, sites_folder, out.path())
     io.write_stdout("Built {out.path()}\n") catch e {
-      message = "built {out.path()}, but couldn't print that: {e.unquoted()}"
-      Log.line("hoist: {system.unquoted_line(message)}")
+      problem.warn("built {out.path()}, but couldn't print that: {e.unquoted()}")
     }
   }
 }
@@ -127,12 +125,12 @@ fn main() -> u8 {
   options = cli.read<Options>("hoist", reject_repeats: true) catch e { return cli.report(e) }
   run(options) catch e {
     message = match e {
-      Problem(problem) => problem.message
+      Problem(failure) => failure.message
       io.Error(failure) => failure.unquoted()
       error.Error(failure) => failure.operator_message()
     }
 
-    return io.report(1, "hoist: {system.unquoted_line(message)}")
+    return io.report(1, problem.line_for(message))
   }
 
   0
