@@ -70,7 +70,7 @@ fn Group.add_all(edit self, keys: [Key]) {
 fn Group.spelling_out(self, file: Spelling) -> List<Key> {
   claim every key: Key {
     result.has(key)
-      == (@has(key) and key.form.meets(file.form) and mark_rules.is_within(file.path, key.path))
+      == (@has(key) and key.is_for(file) and mark_rules.is_within(file.path, key.path))
   }
 
   var found = List<Key>(), named = paths.folders_above(file.path)
@@ -91,9 +91,7 @@ fn try_wildcards(keys: [WildKey], file: Spelling, edit used: Set<Key>) -> Bool {
   claim has_matched(keys, file, used, old used, result)
 
   var is_covered = false
-  for at, wild in keys {
-    invariant has_matched(keys[..at], file, used, old used, is_covered)
-
+  for wild in keys {
     if wild.key.form.meets(file.form) and wild.pattern.covers(file.path) {
       used.add(wild.key)
       is_covered = true

@@ -21,9 +21,12 @@ spec fn Key.is_of(self, mark: Mark) -> Bool {
     and (@path == written.trim_suffix("/") or @path == written.trim().trim_suffix("/"))
 }
 
+spec fn Key.is_for(self, file: Spelling) -> Bool {
+  @form == file.form or @form is :both or file.form is :both
+}
+
 spec fn Key.covers(self, file: Spelling) -> Bool {
-  (@form == file.form or @form is :both or file.form is :both)
-    and mark_rules.covers(@path, file.path)
+  @is_for(file) and mark_rules.covers(@path, file.path)
 }
 
 spec fn Group.has(self, key: Key) -> Bool { @by_path.get(key.path) is some(keys) and keys.has(key) }
@@ -53,6 +56,7 @@ proof fn literal_covers_what_it_spells(written: Str, path: Str) {
   }
 }
 
+// So a key that covers the file either spells it out, or is among the wildcards.
 proof fn spelled_out_or_matched(group: Group, file: Spelling) {
   claim every key: Key {
     if group.has(key) and mark_rules.covers(key.path, file.path) {
@@ -64,9 +68,10 @@ proof fn spelled_out_or_matched(group: Group, file: Spelling) {
 }
 
 spec fn Key.matches(self, file: Spelling) -> Bool {
-  @form.meets(file.form) and wildcards.matches_within(@path.bytes, file.path.bytes)
+  @is_for(file) and wildcards.matches_within(@path.bytes, file.path.bytes)
 }
 
+// Just the keys whose wildcards match the file have been added to `used`.
 spec fn has_matched(
   keys: [WildKey],
   file: Spelling,
@@ -105,7 +110,7 @@ spec fn Index.has_tried(self, property: Str, file: Spelling, is_covered: Bool) -
   }
 }
 
-// The same, and nothing else has changed but `tried`.
+// Just the property's keys that cover the file have been added to `used`.
 spec fn Index.has_just_tried(
   self,
   before: Index,
@@ -155,21 +160,18 @@ proof fn named_by_a_key(mark: Mark, hotel: Str, path: Str) {
   nfc = unicode.nfc(mark.path)
   stored_form: Form = if nfc == mark.path { :both } else { :stored }
   nfc_form: Form = if nfc == mark.path { :both } else { :nfc }
-  a = Key { property: mark.property, path: mark.path.trim_suffix("/"), form: stored_form }
-  b = Key { ..a, path: mark.path.trim().trim_suffix("/") }
-  c = Key { property: mark.property, path: nfc.trim_suffix("/"), form: nfc_form }
-  d = Key { ..c, path: nfc.trim().trim_suffix("/") }
-  prove every key: Key {
-    key.is_of(mark) == (key == a or key == b or key == c or key == d)
-  }
-
+  exact = Key { property: mark.property, path: mark.path.trim_suffix("/"), form: stored_form }
+  trimmed = Key { ..exact, path: mark.path.trim().trim_suffix("/") }
+  exact_nfc = Key { property: mark.property, path: nfc.trim_suffix("/"), form: nfc_form }
+  trimmed_nfc = Key { ..exact_nfc, path: nfc.trim().trim_suffix("/") }
   prove mark.names(hotel, path)
-    == (a.names(hotel, path)
-      or b.names(hotel, path)
-      or c.names(hotel, path)
-      or d.names(hotel, path))
+    == (exact.names(hotel, path)
+      or trimmed.names(hotel, path)
+      or exact_nfc.names(hotel, path)
+      or trimmed_nfc.names(hotel, path))
 }
 
+// Between them, a file's spellings meet just the keys that name it, and so just the marks that do.
 proof fn finds_just_the_marks(
   index: Index,
   before: Index,
@@ -189,7 +191,6 @@ proof fn finds_just_the_marks(
   nfc = unicode.nfc(path)
   first = Spelling { path, form: if nfc == path { :both } else { :stored } }
   last = Spelling { path: nfc, form: if nfc == path { :both } else { :nfc } }
-  prove files.has(first) and files.has(last)
   prove every file in files { file == first or file == last }
   prove every key: Key {
     index.finds_for(hotel, files, key)
@@ -205,12 +206,6 @@ proof fn finds_just_the_marks(
   prove every mark in index.marks {
     index.has_used(mark) == (before.has_used(mark) or mark.names(hotel, path))
   } by {
-    prove every key: Key {
-      if key.is_of(mark) {
-        index.used.has(key) == (before.used.has(key) or key.names(hotel, path))
-      }
-    }
-
     used_by_a_key(index, before, mark, hotel, path)
   }
 }
@@ -228,9 +223,5 @@ proof fn used_by_a_key(index: Index, before: Index, mark: Mark, hotel: Str, path
   named_by_a_key(mark, hotel, path)
   prove index.has_used(mark) == (any key in index.used { key.is_of(mark) }) by {
     unfold index.has_used(mark)
-  }
-
-  prove before.has_used(mark) == (any key in before.used { key.is_of(mark) }) by {
-    unfold before.has_used(mark)
   }
 }
