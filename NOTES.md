@@ -25,8 +25,7 @@
 10. Many stars in a mark's path don't make a run hang.
 
 ## Other rules that a user would notice
-- Each layer has its copies in `files/PATH`, and its markers, which are empty files, in `hidden/PATH`.
-  That way no file name is reserved. A marker hides one path, and not a folder.
+- No file name is reserved, not even `files` or `hidden`. A marker hides one path, and not a folder.
 - A mark covers a file, and not its bytes. If other hotels' unmarked files have the same bytes, those
   may still be shared, and the marked one stays in its property's folder as well.
 - A copy or a marker goes in a shared layer only if that makes the count smaller. So a file that
@@ -42,40 +41,32 @@
 - A hotel that's listed twice, or has no folder, is refused. So is a folder among the sites that
   isn't listed, unless its name starts with a dot. Loose files there are ignored, but a link counts
   as an unlisted folder, and a hotel's own folder can't be one.
-- A mark's path is matched both as written and trimmed, each without one final slash. So `*.pem/` covers
-  a file `key.pem` too, and `*` or `*/` covers a whole site.
-- Brackets that hold anything but letters, digits and whole ranges aren't a set, as in `[]`, `[!a]`,
-  `[a-]` and `[a-c-e]`. A star or a set between them is still a wildcard. A range holds all that's
-  between its ends, so `[A-z]` holds `_`.
-- A mark that covers no file in any of its readings is refused, since it may be a typing mistake. The
-  message shows it trimmed.
+- One final slash is dropped from a mark's path, both as written and trimmed. So `*.pem/` covers a file
+  `key.pem` too, and `*` or `*/` covers a whole site. A refusal shows the path trimmed.
+- `[]`, `[!a]`, `[a-]` and `[a-c-e]` aren't sets, but a star or a set between such brackets is still a
+  wildcard. A range holds all that's between its ends, so `[A-z]` holds `_`.
 - Every file in a site counts, dot files too. A link, a pipe or a device in a site is refused.
 - An access list is one of Linux's POSIX ones. Among the sites, a folder's default list doesn't count,
   since it doesn't say who may enter. If several things stand in the way of a build, the first that's
   met is named.
-- Empty folders, owners, groups, times, access lists and the set-ID and sticky bits aren't carried
-  over. Nor are folders' permissions: every new folder is 755, so the names in a private folder can
-  be listed. In a set-group-ID folder, the new ones are set-group-ID too, whoever builds.
-- A property's own copy has its file's permissions, as README.md counts them for the tree's group,
-  whatever the umask is. But the group or the others get none if they couldn't enter every folder on
-  the way to the file, from SITES down. So a 644 file in a 700 folder becomes 600.
+- Empty folders, times, and the set-ID and sticky bits aren't carried over. Nor are folders'
+  permissions, so the names in a private folder can be listed.
+- The group or the others count as having no permissions on a file if they couldn't enter every folder on
+  the way to it, from SITES down. So a 644 file in a 700 folder becomes 600.
 - Whoever builds can read its copy of another user's file, even if that user couldn't. So 040 becomes
   440, unless root builds.
-- A shared copy combines those permissions of the files that it's served in place of, and is made
-  from the first of them. It gets each permission to read or run that any of them had, so a private
-  file stays private unless it's shared with one that wasn't. The group or the others can write it
-  only if they could write all of them. So 600 and 644 give 644, and so do 666 and 644. Mark a file
-  to keep its own.
+- A shared copy is made from the first of the files that it's served in place of. It gets each permission
+  to read or run that any of them had. The group or the others can write it only if they could write all
+  of them. So 600 and 644 give 644, and so do 666 and 644.
 - The exceptions are the marked files, each entry that replaces or hides a copy above it, and each
   shared copy that's less private than a file. A marked file's line says so if the same bytes are
-  shared from unmarked files.
+  shared from unmarked files. A less private copy's first hotel is by region and then name.
 - Under a path, the lines are in the order of their layers. If a region's copy replaces the chain's
   and is also less private than a file, it gets both lines, in that order.
-- `--out` can't exist yet or be inside the sites, and the folder above it has to exist and have no
-  default access list. All that is checked before the preview. Every layer gets a folder, even if
-  it's empty.
-- A build plans afresh, and prints its own preview. It uses each file as it was when it was first
-  read, and stops with nothing built if one that it has to copy has changed since.
+- `--out` can't be inside the sites, and the folder above it has to exist. All of `--out`'s checks come
+  before the preview. Every layer gets a folder, even if it's empty.
+- A build plans afresh, and prints its own preview. It stops with nothing built if a file that it has to
+  copy has changed since it was first read.
 - Nothing is built if the preview can't be printed. If only the last line, `Built`, can't be, the
   run warns and still exits with 0.
 - If the disk fails just after the tree appears, the run exits with 1 though the whole tree is there,
@@ -84,13 +75,13 @@
   A site that holds such a folder can be previewed, but not built.
 
 With `--layered`:
-- Each hotel's site is what the server gives it today, and the rules above apply to those sites. Ties
-  are broken, and a copy's "from" hotel is chosen, by the new list.
-- A dot name is only ignored outside `files` and `hidden`, and only if it isn't a listed region or
-  property. Nothing below an ignored folder is looked at, and none of it reaches the new tree.
+- The rules above apply to the sites that the hotels are served. Ties are broken, and a copy's "from"
+  hotel is chosen, by the new list.
+- A listed region or property isn't ignored for having a dot name. Nothing below an ignored folder is
+  looked at.
 - An empty folder is out of place wherever a file would be. So is a file named `files` or `hidden`.
 - A name is only both a file and a folder if one hotel is served both. So a marker can settle it, and
   an empty folder doesn't count.
-- A hotel's file has the permissions of the copy that it's served, and the way to it runs from SITES
-  down through that layer. Those of markers, and of copies that nobody is served, don't matter.
+- A hotel's file has the permissions of the copy that it's served, and the way to it runs through that
+  copy's layer. Those of markers, and of copies that nobody is served, don't matter.
 - `Before:` counts every copy and marker of the old tree, even one that has no effect.

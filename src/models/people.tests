@@ -1,5 +1,5 @@
 // Works out who can use the files on the simulated disk, as the system would. It follows the
-// system's rules and NOTES.md, and uses none of the program's code.
+// system's rules, README.md and NOTES.md, and uses none of the program's code.
 import file_details
 import io
 import random
